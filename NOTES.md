@@ -1,0 +1,21 @@
+# Notes
+
+## Open questions about the spec
+- **What is an overall loss?** The spec's equation counts the seed as money coming in, so the
+  proceeds haven't paid for it yet. We take the seed to be the charity's own money, and a loss to be
+  proceeds that are less than the seed. Breaking even isn't a loss.
+- **What are the takings between two of the listed jackpot sizes?** We use the figure for the smaller
+  size, and don't interpolate, so that every amount is one that the treasurer wrote. Where the crowd
+  grows with the jackpot, that errs on the low side. More rows give a smoother curve.
+- **Do consolation cards pay on the final night?** We assume that each one turned there pays, which
+  is the costlier reading.
+- **Who pays for consolation prizes?** We take them from the charity's share, never from the jackpot.
+
+## Rules that must always hold
+1. On every course of the season, takings and seed money equal prizes, expenses and proceeds, to the
+   cent.
+2. A removed card never returns, so no consolation card pays twice.
+3. Somebody wins the jackpot by the final date: the odds of the ending weeks add up to exactly 1.
+4. No season ends outside the reported range of proceeds, and both ends of it can happen.
+5. The suggested opening jackpot keeps the exact chance of an overall loss within my limit.
+6. No larger opening jackpot does, and I'm told that none is affordable only when that's so.
