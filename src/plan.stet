@@ -1,0 +1,74 @@
+// What the treasurer supplies. Each type's rules are tested as the plan is read.
+import json { Json }
+import time
+import ./money { Amount, Percent, Points }
+
+pub const max_cards = 1000
+
+pub type CardCount = Int where 1 <= it <= max_cards
+
+pub data Plan {
+  deck: Deck,
+  dates: Dates,
+  shares: Shares,
+  expenses: Expenses = Expenses {},
+  takings: Tiers,
+  opening_jackpot: Amount?,
+  loss_limit_percent: LossLimit,
+}
+
+pub Plan is Json
+
+// With a limit of 100%, every opening jackpot would be affordable, and none the largest.
+pub type LossLimit = Points where 0 <= it < 100, "must be at least 0 and less than 100"
+
+// `cards` is the whole deck. Those that are neither jackpot nor consolation cards pay nothing.
+pub data Deck {
+  cards: CardCount,
+  jackpot_cards: CardCount = 1,
+  consolation: List<Consolation> = [],
+}
+  where jackpot_cards + consolation.sum(kind => kind.cards) <= cards,
+    "has more jackpot and consolation cards than cards"
+
+pub data Consolation { cards: CardCount, prize: Amount }
+
+pub data Dates { first: time.Date, final: time.Date }
+  where time.days_between(first, final) >= 0, "the final date is before the first",
+    time.days_between(first, final) % 7 == 0,
+    "the final date must be on the same day of the week as the first"
+
+// How each week's takings are split. The charity keeps the rest.
+pub data Shares {
+  jackpot_percent: Percent,
+  raffle_winner_percent: Percent = 0,
+  fee_percent: Percent = 0,
+} where jackpot_percent + raffle_winner_percent + fee_percent <= 100, "add up to more than 100%"
+
+pub data Expenses { setup: Amount = 0, weekly: Amount = 0 }
+
+// A week takes `weekly` if the jackpot that it starts with is from here up to the next tier.
+pub data Tier { from_jackpot: Amount, weekly: Amount }
+
+pub type Tiers = List<Tier>
+  where it.size > 0 and it[0].from_jackpot == 0, "must begin with a row whose from_jackpot is 0",
+    every i in 1..it.size { it[i - 1].from_jackpot < it[i].from_jackpot },
+    "each row's from_jackpot must be larger than the one before"
+
+pub fn Plan.parse(source: [u8]) -> Plan { json.decode_strict<Plan>(source) }
+
+// The most cards that can be turned without finding a jackpot card.
+pub fn Deck.losing_cards(self) -> Int { @cards - @jackpot_cards }
+
+// Weeks are numbered from 1.
+pub fn Dates.final_week(self) -> Int {
+  claim result >= 1
+
+  time.days_between(@first, @final) / 7 + 1
+}
+
+pub fn Dates.of_week(self, week: Int) -> time.Date {
+  require 1 <= week <= @final_week()
+
+  @first.plus_days(7 * (week - 1)) else panic("a day between two dates is a date")
+}

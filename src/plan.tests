@@ -1,0 +1,55 @@
+const example: [u8] = embed "../examples/queen-of-hearts.json"
+
+// Why the example is refused once `original` is replaced in it.
+fn refusal(original: Str, replacement: Str) -> Text {
+  _ = Plan.parse(example.replace(original, replacement)) catch e { return "{e.path}: {e.reason}" }
+  "accepted"
+}
+
+test "the example is read" {
+  plan = Plan.parse(example)
+  expect plan.deck.losing_cards() == 53
+  expect plan.shares.fee_percent == 2.5
+  expect plan.dates.final_week() == 16
+  expect plan.dates.of_week(1) == plan.dates.first and plan.dates.of_week(16) == plan.dates.final
+}
+
+test "a deck has room for its special cards" {
+  expect refusal("54", "10") == "accepted"
+  expect refusal("54", "9") == "deck: has more jackpot and consolation cards than cards"
+  expect refusal("54", each("0", "1001")) == "deck.cards: must be 1 to 1000"
+}
+
+test "the final date is one of the weekly draws" {
+  expect refusal("05-21", "02-05") == "accepted"
+  expect refusal("05-21", "01-29") == "dates: the final date is before the first"
+  expect refusal("05-21", "05-22")
+    == "dates: the final date must be on the same day of the week as the first"
+}
+
+test "no more than the takings is shared out" {
+  expect refusal("2.5", "50") == "accepted"
+  expect refusal("2.5", "50.0001") == "shares: add up to more than 100%"
+}
+
+test "every jackpot has exactly one row of takings" {
+  expect refusal(`"from_jackpot": 0`, `"from_jackpot": 1`)
+    == "takings: must begin with a row whose from_jackpot is 0"
+  expect refusal("2500", each("1000", "999"))
+    == "takings: each row's from_jackpot must be larger than the one before"
+}
+
+test "amounts are whole cents, and in range" {
+  expect refusal("350", each("-0.01", "1000000000000.01"))
+    == "expenses.setup: must be from 0 to a trillion"
+  expect refusal("350", "350.001").starts_with("expenses.setup: ")
+}
+
+test "the loss limit is less than certainty" {
+  expect refusal(`limit_percent": 5`, `limit_percent": 100`)
+    == "loss_limit_percent: must be at least 0 and less than 100"
+}
+
+test "a misspelled expense isn't taken for no expense" {
+  expect refusal("setup", "set_up").starts_with("expenses.set_up: ")
+}
