@@ -1,0 +1,106 @@
+// Follows the money from week to week. Consolation prizes come out of the charity's share, so the
+// jackpot and the takings of a week are the same on every course that reaches it.
+import ./money { Amount, Money, share }
+import ./plan { Plan, Tier, Tiers }
+
+// The season's totals so far. The jackpot counts as a prize, since it's always won in the end.
+pub type Books {
+  pub readonly seed: Money,
+  pub readonly takings: Money = 0,
+  pub readonly jackpot: Money,
+  pub readonly raffle_prizes: Money = 0,
+  pub readonly consolation_prizes: Money = 0,
+  pub readonly expenses: Money,
+  pub readonly proceeds: Money,
+}
+  // Takings and seed money equal prizes, expenses and proceeds, to the cent.
+  claim @takings + @seed == @jackpot + @raffle_prizes + @consolation_prizes + @expenses + @proceeds
+
+  // The winner never gets less than the opening jackpot, and the books aren't balanced by a
+  // negative cost, or by sharing out money that was never taken.
+  claim 0 <= @seed <= @jackpot
+  claim @raffle_prizes >= 0 and @consolation_prizes >= 0 and @expenses >= 0
+  claim @jackpot + @raffle_prizes <= @seed + @takings
+
+// What the charity is ahead by once its seed is repaid. Below zero, it's an overall loss.
+pub fn Books.gain(self) -> Money { @proceeds - @seed }
+
+pub fn Books.with_consolation(self, prizes: Money) -> Books {
+  require prizes >= 0
+
+  Books { ..self, consolation_prizes: @consolation_prizes + prizes, proceeds: @proceeds - prizes }
+}
+
+fn Books.next_week(self, plan: Plan) -> Books {
+  takings = tier_for(plan.takings, @jackpot).weekly
+  to_jackpot = share(takings, plan.shares.jackpot_percent)
+  raffle_prize = share(takings, plan.shares.raffle_winner_percent)
+  expenses = plan.expenses.weekly + share(takings, plan.shares.fee_percent)
+  Books {
+    ..self,
+    takings: @takings + takings,
+    jackpot: @jackpot + to_jackpot,
+    raffle_prizes: @raffle_prizes + raffle_prize,
+    expenses: @expenses + expenses,
+    proceeds: @proceeds + takings - to_jackpot - raffle_prize - expenses,
+  }
+}
+
+// The books after each week that the season can reach, before any consolation prizes. Week 0 is the
+// opening.
+pub fn weekly_books(plan: Plan, seed: Money) -> List<Books> {
+  require seed >= 0
+  claim result.size == plan.latest_week() + 1
+  claim follows_plan(result, plan, seed)
+
+  setup = plan.expenses.setup
+  var weeks: List<Books> = [Books { seed, jackpot: seed, expenses: setup, proceeds: -setup }]
+  for week in 0..plan.latest_week() {
+    invariant weeks.size == week + 1 and follows_plan(weeks, plan, seed)
+
+    weeks.push(weeks[week].next_week(plan))
+  }
+
+  weeks
+}
+
+pub fn tier_for(tiers: Tiers, jackpot: Money) -> Tier {
+  require jackpot >= 0
+  claim result == tier_at(tiers, jackpot)
+
+  tiers[tiers.find_last_where(tier => tier.from_jackpot <= jackpot) else never]
+}
+
+// The same rules as formulas, for claims.
+
+pub spec fn tier_at(tiers: Tiers, jackpot: Money) -> Tier {
+  tiers[tiers.find_last_where(tier => tier.from_jackpot <= jackpot) else 0]
+}
+
+pub spec fn jackpot_after(plan: Plan, seed: Money, weeks: Int) -> Money {
+  if weeks <= 0 { return seed }
+  carried = jackpot_after(plan, seed, weeks - 1)
+  carried + share(tier_at(plan.takings, carried).weekly, plan.shares.jackpot_percent)
+}
+
+pub spec fn proceeds_after(plan: Plan, seed: Money, weeks: Int) -> Money {
+  if weeks <= 0 { return -plan.expenses.setup }
+  takings = tier_at(plan.takings, jackpot_after(plan, seed, weeks - 1)).weekly
+  proceeds_after(plan, seed, weeks - 1) + kept_from(plan, takings)
+}
+
+pub spec fn kept_from(plan: Plan, takings: Amount) -> Money {
+  takings
+    - share(takings, plan.shares.jackpot_percent)
+    - share(takings, plan.shares.raffle_winner_percent)
+    - share(takings, plan.shares.fee_percent)
+    - plan.expenses.weekly
+}
+
+pub spec fn follows_plan(weeks: [Books], plan: Plan, seed: Money) -> Bool {
+  every week in 0..weeks.size {
+    weeks[week].seed == seed
+      and weeks[week].jackpot == jackpot_after(plan, seed, week)
+      and weeks[week].proceeds == proceeds_after(plan, seed, week)
+  }
+}
