@@ -1,0 +1,113 @@
+// Counts hands of cards by the total of their prizes. Hands with the same total share an entry, so
+// a real deck's 2^53 hands take a few thousand entries.
+import big { Nat }
+import ./money { Money }
+
+// `hands` have this total or more. Counting them that way makes a lookup one binary search.
+data Step { total: Money, hands: Nat }
+
+// There's a step for each total that some hand has.
+pub type Tally { steps: List<Step> }
+  claim is_rising(@steps)
+
+spec fn is_rising(steps: [Step]) -> Bool {
+  every j in 0..steps.size {
+    every i in 0..j { steps[i].total < steps[j].total }
+  }
+}
+
+spec fn hands_from(steps: [Step], at: Int) -> Int {
+  if 0 <= at < steps.size { steps[at].hands.value() } else { 0 }
+}
+
+spec fn hands_in(steps: [Step], cents: Int) -> Int {
+  hands_from(steps, steps.find_where(step => step.total.units > cents) else steps.size)
+}
+
+// The steps before `at` are just those that pay no more than `cents`.
+spec fn splits_at(steps: [Step], at: Int, cents: Int) -> Bool {
+  0 <= at <= steps.size and every i in 0..steps.size { (i < at) == (steps[i].total.units <= cents) }
+}
+
+// How many hands pay more than `cents`.
+pub spec fn Tally.over(self, cents: Int) -> Int { hands_in(@steps, cents) }
+
+pub fn Tally.no_hands() -> Tally {
+  claim every cents: Int { result.over(cents) == 0 }
+
+  Tally { steps: [] }
+}
+
+pub fn Tally.empty_hand() -> Tally {
+  claim every cents: Int {
+    result.over(cents) == if cents < 0 { 1 } else { 0 }
+  }
+
+  Tally { steps: [Step { total: 0, hands: Nat.from_u64(1) }] }
+}
+
+pub fn Tally.count(self) -> Nat { @count_from(0) }
+
+pub fn Tally.count_over(self, amount: Money) -> Nat {
+  claim result.value() == @over(amount.units)
+
+  @count_from(@steps.partition_point(step => step.total <= amount))
+}
+
+fn Tally.count_from(self, at: Int) -> Nat {
+  claim result.value() == hands_from(@steps, at)
+
+  if @steps.get(at) is some(step) { step.hands } else { Nat.zero() }
+}
+
+// The least and the most that a hand pays, if there are any hands.
+pub fn Tally.range(self) -> (Money, Money)? {
+  ((try @steps.first()).total, (try @steps.last()).total)
+}
+
+// These hands, together with each of `others` with one more card in it, which pays `prize`.
+pub fn Tally.merged(self, others: Tally, prize: Money) -> Tally {
+  claim every cents: Int {
+    result.over(cents) == @over(cents) + others.over(cents - prize.units)
+  }
+
+  var steps = List<Step>(), ours = 0, theirs = 0
+  loop {
+    invariant is_rising(steps)
+    invariant if steps.last() is some(last) {
+      splits_at(@steps, ours, last.total.units)
+        and splits_at(others.steps, theirs, last.total.units - prize.units)
+    } else {
+      ours == 0 and theirs == 0
+    }
+
+    invariant every cents: Int {
+      if steps.last() is some(last) and cents < last.total.units {
+        hands_in(steps, cents) == @over(cents) + others.over(cents - prize.units)
+      }
+    }
+
+    our_total = @steps.get(ours)?.total
+    their_total = others.steps.get(theirs).map(step => step.total + prize)
+    total = lesser(our_total, their_total) else break
+    steps.push(Step { total, hands: @count_from(ours).add(others.count_from(theirs)) })
+    if our_total == total { ours += 1 }
+    if their_total == total { theirs += 1 }
+  }
+
+  Tally { steps }
+}
+
+fn lesser(a: Money?, b: Money?) -> Money? {
+  if a is some(x) and b is some(y) { min(x, y) } else { a else b }
+}
+
+test "a tally agrees with a plain list of totals" (totals: List<u8>, amount: u8) {
+  var tally = Tally.no_hands()
+  for total in totals { tally = tally.merged(Tally.empty_hand(), Money(total)) }
+  expect tally.count_over(Money(amount)) == Nat.from_u64(u64(totals.count(each => each > amount)))
+  expect tally.count() == Nat.from_u64(u64(totals.size))
+  expect tally.range()?.0 == totals.min().map(total => Money(total))
+  expect tally.range()?.1 == totals.max().map(total => Money(total))
+  expect tally.steps.size == Set.of(totals).size
+}
