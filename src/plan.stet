@@ -60,6 +60,21 @@ pub fn Plan.parse(source: [u8]) -> Plan { json.decode_strict<Plan>(source) }
 // The most cards that can be turned without finding a jackpot card.
 pub fn Deck.losing_cards(self) -> Int { @cards - @jackpot_cards }
 
+// What each losing card pays. The blanks come first, since they're cheapest to count before the
+// prizes have spread the totals out.
+pub fn Deck.prizes(self) -> List<Amount> {
+  claim result.size == @losing_cards()
+  claim every prize: Amount {
+    if prize > 0 {
+      result.count_of(prize)
+        == @consolation.sum(kind => if kind.prize == prize { kind.cards } else { 0 })
+    }
+  }
+
+  paying = @consolation.flat_map(kind => List.filled(kind.cards, kind.prize))
+  List.filled(@losing_cards() - paying.size, Amount(0)) + paying
+}
+
 // Weeks are numbered from 1.
 pub fn Dates.final_week(self) -> Int {
   claim result >= 1

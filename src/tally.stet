@@ -20,27 +20,31 @@ spec fn hands_from(steps: [Step], at: Int) -> Int {
   if 0 <= at < steps.size { steps[at].hands.value() } else { 0 }
 }
 
-spec fn hands_in(steps: [Step], cents: Int) -> Int {
-  hands_from(steps, steps.find_where(step => step.total.units > cents) else steps.size)
+spec fn hands_in(steps: [Step], amount: Money) -> Int {
+  hands_from(steps, steps.find_where(step => step.total > amount) else steps.size)
 }
 
-// The steps before `at` are just those that pay no more than `cents`.
-spec fn splits_at(steps: [Step], at: Int, cents: Int) -> Bool {
-  0 <= at <= steps.size and every i in 0..steps.size { (i < at) == (steps[i].total.units <= cents) }
+// The steps before `at` are just those that pay no more than `amount`.
+spec fn splits_at(steps: [Step], at: Int, amount: Money) -> Bool {
+  0 <= at <= steps.size and every i in 0..steps.size { (i < at) == (steps[i].total <= amount) }
 }
 
-// How many hands pay more than `cents`.
-pub spec fn Tally.over(self, cents: Int) -> Int { hands_in(@steps, cents) }
+// For claims about every amount. `every x: Money` would stop at 64 bits, and so say nothing of the
+// lowest Money less a prize.
+pub spec data AnyAmount { amount: Money }
+
+// How many hands pay more than `amount`.
+pub spec fn Tally.over(self, amount: Money) -> Int { hands_in(@steps, amount) }
 
 pub fn Tally.no_hands() -> Tally {
-  claim every cents: Int { result.over(cents) == 0 }
+  claim every x: AnyAmount { result.over(x.amount) == 0 }
 
   Tally { steps: [] }
 }
 
 pub fn Tally.empty_hand() -> Tally {
-  claim every cents: Int {
-    result.over(cents) == if cents < 0 { 1 } else { 0 }
+  claim every x: AnyAmount {
+    result.over(x.amount) == if x.amount < 0 { 1 } else { 0 }
   }
 
   Tally { steps: [Step { total: 0, hands: Nat.from_u64(1) }] }
@@ -49,7 +53,7 @@ pub fn Tally.empty_hand() -> Tally {
 pub fn Tally.count(self) -> Nat { @count_from(0) }
 
 pub fn Tally.count_over(self, amount: Money) -> Nat {
-  claim result.value() == @over(amount.units)
+  claim result.value() == @over(amount)
 
   @count_from(@steps.partition_point(step => step.total <= amount))
 }
@@ -67,23 +71,22 @@ pub fn Tally.range(self) -> (Money, Money)? {
 
 // These hands, together with each of `others` with one more card in it, which pays `prize`.
 pub fn Tally.merged(self, others: Tally, prize: Money) -> Tally {
-  claim every cents: Int {
-    result.over(cents) == @over(cents) + others.over(cents - prize.units)
+  claim every x: AnyAmount {
+    result.over(x.amount) == @over(x.amount) + others.over(x.amount - prize)
   }
 
   var steps = List<Step>(), ours = 0, theirs = 0
   loop {
     invariant is_rising(steps)
     invariant if steps.last() is some(last) {
-      splits_at(@steps, ours, last.total.units)
-        and splits_at(others.steps, theirs, last.total.units - prize.units)
+      splits_at(@steps, ours, last.total) and splits_at(others.steps, theirs, last.total - prize)
     } else {
       ours == 0 and theirs == 0
     }
 
-    invariant every cents: Int {
-      if steps.last() is some(last) and cents < last.total.units {
-        hands_in(steps, cents) == @over(cents) + others.over(cents - prize.units)
+    invariant every x: AnyAmount {
+      if steps.last() is some(last) and x.amount < last.total {
+        hands_in(steps, x.amount) == @over(x.amount) + others.over(x.amount - prize)
       }
     }
 

@@ -1,0 +1,144 @@
+// Counts the courses that a season can take. Turning cards at random is the same as dealing from a
+// shuffled deck, so each order of the deck is one equally likely course. All that matters to the
+// money is the *hand* of losing cards that come before the first jackpot card: how many misses it
+// holds, and what they pay.
+import big { Nat }
+import ./chance { Chance, times }
+import ./money { Amount, Money }
+import ./plan { Deck }
+import ./tally { AnyAmount, Tally }
+
+// Both lists are indexed by the number of misses.
+pub type Shuffles { pub readonly deck: Deck, hands: List<Tally>, per_hand: List<Nat>, all: Nat }
+  claim @hands.size == @per_hand.size == @deck.losing_cards() + 1
+  claim counts_hands(@hands, @deck.prizes())
+  claim every misses in 0..@per_hand.size {
+    @per_hand[misses].value() == shuffles_per_hand(@deck, misses)
+  }
+  claim @all.value() == factorial(@deck.cards)
+
+pub fn Shuffles.new(deck: Deck) -> Shuffles {
+  claim result.deck == deck
+
+  orders = factorials(deck.cards)
+  per_hand = List.filled_by(deck.losing_cards() + 1, misses => {
+    times(orders[misses], deck.jackpot_cards).mul(orders[deck.cards - misses - 1])
+  })
+
+  Shuffles { deck, hands: tally_hands(deck.prizes()), per_hand, all: orders[deck.cards] }
+}
+
+// How many shuffles have just this many misses.
+pub fn Shuffles.count(self, misses: Size) -> Nat { @hands[misses].count().mul(@per_hand[misses]) }
+
+// How many of those pay more than `amount` in consolation prizes.
+pub fn Shuffles.count_over(self, misses: Size, amount: Money) -> Nat {
+  claim result.value() == shuffles_over(@deck, misses, amount)
+
+  @hands[misses].count_over(amount).mul(@per_hand[misses])
+}
+
+// The least and the most that this many misses can pay.
+pub fn Shuffles.consolation_range(self, misses: Size) -> (Money, Money) {
+  @hands[misses].range() else panic("there's a hand of every size up to all the losing cards")
+}
+
+pub fn Shuffles.chance_of(self, take count: Nat) -> Chance {
+  claim result.ways == old count and result.out_of.value() == factorial(@deck.cards)
+
+  Chance { ways: count, out_of: @all }
+}
+
+// The hands of each size, built up a card at a time like the rows of Pascal's triangle.
+fn tally_hands(prizes: [Amount]) -> List<Tally> {
+  claim result.size == prizes.size + 1 and counts_hands(result, prizes)
+
+  var hands: List<Tally> = [Tally.empty_hand()]
+  for at, prize in prizes {
+    invariant hands.size == at + 1 and counts_hands(hands, prizes[..at])
+
+    spec before = prizes[..at]
+    spec after = prizes[..at + 1]
+    hands.push(Tally.no_hands())
+
+    // Going from large hands to small ones, the new card never joins a hand that already has it.
+    for size in reverse 1..at + 2 {
+      invariant hands.size == at + 2
+      invariant every n in 0..size { counts_size(hands[n], before, n) }
+      invariant every n in size..hands.size { counts_size(hands[n], after, n) }
+
+      merged = hands[size].merged(hands[size - 1], prize)
+      prove every x: AnyAmount { merged.over(x.amount) == hands_over(after, size, x.amount) } by {
+        counts_at(hands[size], before, size, x.amount)
+        counts_at(hands[size - 1], before, size - 1, x.amount - prize)
+        one_more_card(prizes, at, size, x.amount)
+      }
+
+      hands[size] = merged
+    }
+  }
+
+  hands
+}
+
+fn factorials(last: Size) -> List<Nat> {
+  claim result.size == last + 1 and every n in 0..=last { result[n].value() == factorial(n) }
+
+  var products: List<Nat> = [Nat.from_u64(1)]
+  for n in 0..last { products.push(times(products[n], n + 1)) }
+  products
+}
+
+// What the counts mean, for claims.
+
+// How many ways there are to pick `size` of these cards that pay more than `amount`. Each card is
+// either left out or picked once, so a removed card never returns.
+pub spec fn hands_over(prizes: [Amount], size: Int, amount: Money) -> Int {
+  claim result >= 0
+  claim if size < 0 or size > prizes.size { result == 0 }
+
+  // No season pays more in consolation prizes than the deck holds.
+  claim if amount >= prizes.sum() { result == 0 }
+
+  last = prizes.last() else return if size == 0 and amount < 0 { 1 } else { 0 }
+  rest = prizes[..prizes.size - 1]
+  hands_over(rest, size, amount) + hands_over(rest, size - 1, amount - last)
+}
+
+// The hand comes first in any order, then any jackpot card, and then the rest in any order.
+pub spec fn shuffles_per_hand(deck: Deck, misses: Int) -> Int {
+  claim result >= 1
+
+  factorial(misses) * deck.jackpot_cards * factorial(deck.cards - misses - 1)
+}
+
+pub spec fn shuffles_over(deck: Deck, misses: Int, amount: Money) -> Int {
+  hands_over(deck.prizes(), misses, amount) * shuffles_per_hand(deck, misses)
+}
+
+pub spec fn factorial(n: Int) -> Int {
+  claim result >= 1
+
+  if n <= 0 { 1 } else { factorial(n - 1) * n }
+}
+
+spec fn counts_size(tally: Tally, prizes: [Amount], size: Int) -> Bool {
+  opaque
+  every x: AnyAmount { tally.over(x.amount) == hands_over(prizes, size, x.amount) }
+}
+
+spec fn counts_hands(hands: [Tally], prizes: [Amount]) -> Bool {
+  every size in 0..hands.size { counts_size(hands[size], prizes, size) }
+}
+
+proof fn one_more_card(prizes: [Amount], at: Int, size: Int, amount: Money) {
+  require 0 <= at < prizes.size
+  claim hands_over(prizes[..at + 1], size, amount)
+    == hands_over(prizes[..at], size, amount)
+      + hands_over(prizes[..at], size - 1, amount - prizes[at])
+}
+
+proof fn counts_at(tally: Tally, prizes: [Amount], size: Int, amount: Money) {
+  require counts_size(tally, prizes, size)
+  claim tally.over(amount) == hands_over(prizes, size, amount)
+}

@@ -1,0 +1,39 @@
+import ./plan { Consolation }
+
+// One jackpot card, a $10 card, a $5 card and a blank.
+const four_cards = Deck {
+  cards: 4,
+  consolation: [Consolation { cards: 1, prize: 10 }, Consolation { cards: 1, prize: 5 }],
+}
+
+test "no card pays twice" {
+  shuffles = Shuffles(four_cards)
+  expect shuffles.consolation_range(0) == (0, 0)
+  expect shuffles.consolation_range(1) == (0, 10)
+  expect shuffles.consolation_range(2) == (5, 15)
+  expect shuffles.consolation_range(3) == (15, 15)
+}
+
+test "two misses pay $5, $10 or $15, in two shuffles each" {
+  shuffles = Shuffles(four_cards)
+  expect shuffles.count_over(2, 4.99).to_u64() == 6
+  expect shuffles.count_over(2, 5).to_u64() == 4
+  expect shuffles.count_over(2, 14.99).to_u64() == 2
+  expect shuffles.count_over(2, 15).to_u64() == 0
+}
+
+test "a lone jackpot card is as likely in one place as another, even in a double deck" {
+  consolation = List.filled_by(12, rank => Consolation { cards: 8, prize: Money(5 * rank) })
+  shuffles = Shuffles(Deck { cards: 104, consolation })
+  for misses in 0..104 {
+    expect shuffles.chance_of(shuffles.count(misses)).fraction() == "1/104"
+  }
+}
+
+test "every shuffle is counted once" {
+  deck = Deck { ..four_cards, cards: 54, jackpot_cards: each(1, 2, 4, 52) }
+  shuffles = Shuffles(deck)
+  var count = Nat.zero()
+  for misses in 0..=deck.losing_cards() { count = count.add(shuffles.count(misses)) }
+  expect shuffles.chance_of(count).fraction() == "1"
+}
