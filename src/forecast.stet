@@ -1,0 +1,82 @@
+// Puts the books and the shuffles together, to say how a season may end and how likely that is.
+import big { Nat }
+import ./books { Books, follows_plan, proceeds_after, weekly_books }
+import ./chance { Chance }
+import ./money { Money }
+import ./plan { Plan }
+import ./shuffles { Shuffles, factorial, shuffles_over }
+
+// A plan whose shuffles have been counted. That's the slow part, and serves every opening jackpot.
+pub type Season { pub readonly plan: Plan, shuffles: Shuffles }
+  claim @shuffles.deck == @plan.deck
+
+// A season with one opening jackpot, its seed.
+pub type Forecast { pub readonly season: read Season, pub readonly seed: Money, weeks: List<Books> }
+  claim @weeks.size == @season.plan.latest_week() + 1 and follows_plan(@weeks, @season.plan, @seed)
+
+// The courses that end in one week. `worst` and `best` differ only by their consolation prizes.
+pub data Ending { week: Int, chance: Chance, worst: Books, best: Books }
+
+pub fn Season.new(plan: Plan) -> Season {
+  claim result.plan == plan
+
+  Season { plan, shuffles: Shuffles(plan.deck) }
+}
+
+pub fn Season.forecast(self, seed: Money) -> Forecast {
+  require seed >= 0
+  claim result.season == self and result.seed == seed
+
+  Forecast { season: self, seed, weeks: weekly_books(@plan, seed) }
+}
+
+pub fn Forecast.endings(self) -> List<Ending> {
+  List.filled_by(@season.plan.latest_week(), index => @ending(index + 1))
+}
+
+fn Forecast.ending(self, week: Int) -> Ending {
+  Season { plan, shuffles } = @season
+  fewest_misses = week - 1
+  most_misses = if week == plan.latest_week() { plan.deck.losing_cards() } else { fewest_misses }
+  var count = Nat.zero()
+  for misses in fewest_misses..=most_misses { count = count.add(shuffles.count(misses)) }
+
+  (least_paid, _) = shuffles.consolation_range(fewest_misses)
+  (_, most_paid) = shuffles.consolation_range(most_misses)
+  Ending {
+    week,
+    chance: shuffles.chance_of(count),
+    worst: @weeks[week].with_consolation(most_paid),
+    best: @weeks[week].with_consolation(least_paid),
+  }
+}
+
+// The chance that the proceeds are less than `amount`.
+pub fn Forecast.chance_below(self, amount: Money) -> Chance {
+  claim result.ways.value() == shuffles_below(@season.plan, @seed, amount)
+  claim result.out_of.value() == factorial(@season.plan.deck.cards)
+
+  Season { plan, shuffles } = @season
+  var count = Nat.zero()
+  for misses in 0..plan.deck.losing_cards() + 1 {
+    invariant count.value() == range_list(0, misses).sum(n => falling_short(plan, @seed, amount, n))
+
+    to_spare = @weeks[plan.ending_week(misses)].proceeds - amount
+    count = count.add(shuffles.count_over(misses, to_spare))
+  }
+
+  shuffles.chance_of(count)
+}
+
+pub fn Forecast.chance_of_loss(self) -> Chance { @chance_below(@seed) }
+
+// How many shuffles leave proceeds of less than `amount`.
+pub spec fn shuffles_below(plan: Plan, seed: Money, amount: Money) -> Int {
+  range_list(0, plan.deck.losing_cards() + 1).sum(n => falling_short(plan, seed, amount, n))
+}
+
+// How many of those have just this many misses.
+pub spec fn falling_short(plan: Plan, seed: Money, amount: Money, misses: Int) -> Int {
+  week = min(misses + 1, plan.dates.final_week())
+  shuffles_over(plan.deck, misses, proceeds_after(plan, seed, week) - amount)
+}
