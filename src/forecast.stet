@@ -1,8 +1,8 @@
 // Puts the books and the shuffles together, to say how a season may end and how likely that is.
-import big { Nat }
+import big { Integer, Nat }
 import ./books { Books, follows_plan, proceeds_after, weekly_books }
 import ./chance { Chance }
-import ./money { Money }
+import ./money { Money, Percent }
 import ./plan { Plan }
 import ./shuffles { Shuffles, factorial, shuffles_over }
 
@@ -69,6 +69,42 @@ pub fn Forecast.chance_below(self, amount: Money) -> Chance {
 }
 
 pub fn Forecast.chance_of_loss(self) -> Chance { @chance_below(@seed) }
+
+// The earliest ending whose worst books are the season's worst.
+pub fn Forecast.worst_ending(self) -> Ending {
+  endings = @endings()
+  endings.min_by(ending => ending.worst.proceeds) else panic("a season has a first week")
+}
+
+pub fn Forecast.best_ending(self) -> Ending {
+  endings = @endings()
+  endings.min_by(ending => -ending.best.proceeds) else panic("a season has a first week")
+}
+
+// The largest proceeds that no more than `percent` of seasons fall short of.
+pub fn Forecast.percentile(self, percent: Percent) -> Money {
+  lowest = @worst_ending().worst.proceeds
+  spread = @best_ending().best.proceeds - lowest
+  extra_cents = spread.units.partition_point(cents => {
+    @chance_below(lowest + Money.units(cents + 1)).is_within(percent)
+  })
+
+  lowest + Money.units(extra_cents)
+}
+
+// The mean of the proceeds, to the nearest cent.
+pub fn Forecast.average(self) -> Money {
+  Season { plan, shuffles } = @season
+  var cents = Integer.from_int(0)
+  for misses in 0..=plan.deck.losing_cards() {
+    before_consolation = @weeks[plan.ending_week(misses)].proceeds
+    cents = cents.add(shuffles.count(misses).to_integer().mul_int(before_consolation.units))
+    cents = cents.sub(shuffles.consolation_cents(misses))
+  }
+
+  mean = cents.div_rounded(shuffles.all.to_integer(), :half_even) else panic("a deck has an order")
+  Money.units(mean.to_int() else panic("a mean is no larger than what it's the mean of"))
+}
 
 // How many shuffles leave proceeds of less than `amount`.
 pub spec fn shuffles_below(plan: Plan, seed: Money, amount: Money) -> Int {

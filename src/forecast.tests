@@ -59,3 +59,26 @@ test "a loss is paying out more than was taken" (game: Game, seed: Takings) {
   season = Season(game.plan())
   expect season.forecast(Money.units(seed)).chance_of_loss().is_exactly(losses)
 }
+
+test "no course ends outside the range, and both ends happen" (game: Game, seed: Takings) {
+  proceeds = game.courses(seed).map(course => course.proceeds(seed))
+  season = Season(game.plan())
+  forecast = season.forecast(Money.units(seed))
+  expect forecast.worst_ending().worst.proceeds.units == proceeds.min()
+  expect forecast.best_ending().best.proceeds.units == proceeds.max()
+}
+
+test "a percentile is the most that so few fall short of" (game: Game, seed: Takings) {
+  courses = game.courses(seed)
+  season = Season(game.plan())
+  cents = season.forecast(Money.units(seed)).percentile(season.plan.loss_limit_percent).units
+  expect how_often(courses, course => course.proceeds(seed) < cents) * 100 <= game.limit * seasons
+  expect how_often(courses, course => course.proceeds(seed) <= cents) * 100 > game.limit * seasons
+}
+
+test "the average is the model's, to half a cent" (game: Game, seed: Takings) {
+  total = game.courses(seed).sum(course => course.proceeds(seed) * (seasons / course.one_in))
+  season = Season(game.plan())
+  average = season.forecast(Money.units(seed)).average()
+  expect (average.units * seasons - total).abs() <= seasons / 2
+}

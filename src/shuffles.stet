@@ -2,14 +2,19 @@
 // shuffled deck, so each order of the deck is one equally likely course. All that matters to the
 // money is the *hand* of losing cards that come before the first jackpot card: how many misses it
 // holds, and what they pay.
-import big { Nat }
+import big { Integer, Nat }
 import ./chance { Chance, times }
 import ./money { Amount, Money }
 import ./plan { Deck }
 import ./tally { AnyAmount, Tally }
 
 // Both lists are indexed by the number of misses.
-pub type Shuffles { pub readonly deck: Deck, hands: List<Tally>, per_hand: List<Nat>, all: Nat }
+pub type Shuffles {
+  pub readonly deck: Deck,
+  hands: List<Tally>,
+  per_hand: List<Nat>,
+  pub readonly all: Nat,
+}
   claim @hands.size == @per_hand.size == @deck.losing_cards() + 1
   claim counts_hands(@hands, @deck.prizes())
   claim every misses in 0..@per_hand.size {
@@ -41,6 +46,11 @@ pub fn Shuffles.count_over(self, misses: Size, amount: Money) -> Nat {
 // The least and the most that this many misses can pay.
 pub fn Shuffles.consolation_range(self, misses: Size) -> (Money, Money) {
   @hands[misses].range() else panic("there's a hand of every size up to all the losing cards")
+}
+
+// The consolation prizes of all the shuffles with this many misses, added up.
+pub fn Shuffles.consolation_cents(self, misses: Size) -> Integer {
+  @hands[misses].total_cents().mul(@per_hand[misses].to_integer())
 }
 
 pub fn Shuffles.chance_of(self, take count: Nat) -> Chance {

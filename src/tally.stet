@@ -1,6 +1,6 @@
 // Counts hands of cards by the total of their prizes. Hands with the same total share an entry, so
 // a real deck's 2^53 hands take a few thousand entries.
-import big { Nat }
+import big { Integer, Nat }
 import ./money { Money }
 
 // `hands` have this total or more. Counting them that way makes a lookup one binary search.
@@ -69,6 +69,17 @@ pub fn Tally.range(self) -> (Money, Money)? {
   ((try @steps.first()).total, (try @steps.last()).total)
 }
 
+// What all the hands pay between them.
+pub fn Tally.total_cents(self) -> Integer {
+  var cents = Integer.from_int(0), previous: Money = 0
+  for step in @steps {
+    cents = cents.add(step.hands.to_integer().mul_int((step.total - previous).units))
+    previous = step.total
+  }
+
+  cents
+}
+
 // These hands, together with each of `others` with one more card in it, which pays `prize`.
 pub fn Tally.merged(self, others: Tally, prize: Money) -> Tally {
   claim every x: AnyAmount {
@@ -112,5 +123,6 @@ test "a tally agrees with a plain list of totals" (totals: List<u8>, amount: u8)
   expect tally.count() == Nat.from_u64(u64(totals.size))
   expect tally.range()?.0 == totals.min().map(total => Money(total))
   expect tally.range()?.1 == totals.max().map(total => Money(total))
+  expect tally.total_cents().to_int() == totals.sum(total => 100 * Int(total))
   expect tally.steps.size == Set.of(totals).size
 }
