@@ -22,9 +22,6 @@ pub type Books {
   claim @raffle_prizes >= 0 and @consolation_prizes >= 0 and @expenses >= 0
   claim @jackpot + @raffle_prizes <= @seed + @takings
 
-// What the charity is ahead by once its seed is repaid. Below zero, it's an overall loss.
-pub fn Books.gain(self) -> Money { @proceeds - @seed }
-
 pub fn Books.with_consolation(self, prizes: Money) -> Books {
   require prizes >= 0
 

@@ -2,6 +2,7 @@
 import server/scenarios { CommandResult, run_command }
 
 const example: [u8] = embed "../examples/queen-of-hearts.json"
+const example_report: [u8] = embed "../examples/queen-of-hearts.txt"
 
 fn with_tool(scene: fn()) {
   scenarios.run(main, autostart: false, files: [("plan.json", example.utf8_lossy())], scene)
@@ -12,6 +13,12 @@ test "a plan comes from a file or from standard input" with scenarios {
     from_file = run_command("plan.json")
     expect from_file.stdout.contains("A deck of 54, with 1 jackpot card and 9 consolation cards.")
     expect run_command("-", input: example.utf8_lossy()) == from_file
+  })
+}
+
+test "the example's whole report" with scenarios {
+  with_tool(() => {
+    expect run_command("plan.json") == CommandResult { stdout: example_report.utf8_lossy() }
   })
 }
 

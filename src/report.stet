@@ -1,7 +1,17 @@
 // Words and lays out the report for the treasurer.
+import unicode
+import ./books { Books }
+import ./chance { Chance }
+import ./forecast { Forecast, Season }
+import ./money { Money, dollars }
 import ./plan { Plan }
 
-pub fn write(plan: Plan) -> Text { heading(plan) }
+pub fn write(plan: Plan) -> Text {
+  season = Season(plan)
+  forecast = season.forecast(plan.opening_jackpot else 0)
+  sections = [heading(plan), proceeds(forecast), extremes(forecast), ending_weeks(forecast)]
+  sections.join("\n")
+}
 
 fn heading(plan: Plan) -> Text {
   deck = plan.deck
@@ -15,4 +25,91 @@ fn heading(plan: Plan) -> Text {
     On {plan.dates.final} (week {plan.dates.final_week()}), drawing continues until someone wins.
 
     """
+}
+
+fn proceeds(forecast: Forecast) -> Text {
+  amounts = [
+    ("Lowest possible", forecast.worst_ending().worst.proceeds),
+    ("9 seasons in 10 reach", forecast.percentile(10)),
+    ("Half of seasons reach", forecast.percentile(50)),
+    ("1 season in 10 reaches", forecast.percentile(90)),
+    ("Highest possible", forecast.best_ending().best.proceeds),
+    ("Average", forecast.average()),
+  ]
+  var rows: List<List<Text>> = [["", "Proceeds", "Less the seed"]]
+  for (label, amount) in amounts {
+    rows.push([label, dollars(amount), dollars(amount - forecast.seed)])
+  }
+
+  """
+    PROCEEDS, WITH AN OPENING JACKPOT OF {dollars(forecast.seed)}
+    {columns(rows)}
+    The chance of an overall loss is {exactly(forecast.chance_of_loss())}.
+
+    """
+}
+
+// The books of the worst course and the best, side by side, for the treasurer to check by hand.
+fn extremes(forecast: Forecast) -> Text {
+  worst = forecast.worst_ending()
+  best = forecast.best_ending()
+  var rows: List<List<Text>> = [
+    ["", "Worst course", "Best course"],
+    ["Ends in week", "{worst.week}", "{best.week}"],
+  ]
+  for line in Line.all {
+    rows.push([line.label, dollars(line.amount(worst.worst)), dollars(line.amount(best.best))])
+  }
+
+  "WHERE THE MONEY GOES\n{columns(rows)}"
+}
+
+table Line           | label: Str {
+  takings            | "In:  takings"
+  seed               | "     seed money"
+  jackpot            | "Out: jackpot"
+  raffle_prizes      | "     raffle winners' prizes"
+  consolation_prizes | "     consolation prizes"
+  expenses           | "     expenses"
+  proceeds           | "     proceeds"
+}
+
+fn Line.amount(self, books: Books) -> Money {
+  match self {
+    :takings => books.takings
+    :seed => books.seed
+    :jackpot => books.jackpot
+    :raffle_prizes => books.raffle_prizes
+    :consolation_prizes => books.consolation_prizes
+    :expenses => books.expenses
+    :proceeds => books.proceeds
+  }
+}
+
+fn ending_weeks(forecast: Forecast) -> Text {
+  var rows: List<List<Text>> = [
+    ["Week", "Date", "Chance", "Exactly", "Jackpot", "Proceeds from", "to"],
+  ]
+  for ending in forecast.endings() {
+    rows.push([
+      "{ending.week}",
+      "{forecast.season.plan.dates.of_week(ending.week)}",
+      ending.chance.percent(),
+      ending.chance.fraction(),
+      dollars(ending.best.jackpot),
+      dollars(ending.worst.proceeds),
+      dollars(ending.best.proceeds),
+    ])
+  }
+
+  "WHEN THE JACKPOT IS WON\n{columns(rows)}"
+}
+
+fn exactly(chance: Chance) -> Text { "{chance.percent()} (exactly {chance.fraction()})" }
+
+// The first column holds labels, and the rest hold figures.
+fn columns(rows: [List<Text>]) -> Text {
+  var alignments = List.filled(rows[0].size, unicode.Align.right)
+  alignments[0] = :left
+  unicode.format_table(rows, alignments)
 }
