@@ -2,7 +2,7 @@
 import big { Integer, Nat }
 import ./books { Books, follows_plan, proceeds_after, weekly_books }
 import ./chance { Chance }
-import ./money { Money, Percent }
+import ./money { Money, Percent, cent, whole }
 import ./plan { Plan }
 import ./shuffles { Shuffles, factorial, shuffles_over }
 
@@ -11,7 +11,11 @@ pub type Season { pub readonly plan: Plan, shuffles: Shuffles }
   claim @shuffles.deck == @plan.deck
 
 // A season with one opening jackpot, its seed.
-pub type Forecast { pub readonly season: read Season, pub readonly seed: Money, weeks: List<Books> }
+pub type Forecast {
+  pub readonly season: read Season,
+  pub readonly seed: Money,
+  pub readonly weeks: List<Books>,
+}
   claim @weeks.size == @season.plan.latest_week() + 1 and follows_plan(@weeks, @season.plan, @seed)
 
 // The courses that end in one week. `worst` and `best` differ only by their consolation prizes.
@@ -83,13 +87,27 @@ pub fn Forecast.best_ending(self) -> Ending {
 
 // The largest proceeds that no more than `percent` of seasons fall short of.
 pub fn Forecast.percentile(self, percent: Percent) -> Money {
-  lowest = @worst_ending().worst.proceeds
-  spread = @best_ending().best.proceeds - lowest
-  extra_cents = spread.units.partition_point(cents => {
-    @chance_below(lowest + Money.units(cents + 1)).is_within(percent)
-  })
+  @percentile_between(@worst_ending().worst.proceeds, @best_ending().best.proceeds, percent)
+}
 
-  lowest + Money.units(extra_cents)
+// The same, but no more than `most`, for a caller who knows that it's at least `least`.
+pub fn Forecast.percentile_between(self, least: Money, most: Money, percent: Percent) -> Money {
+  require least <= most
+  claim least <= result <= most
+  claim result == least or seldom_below(@season.plan, @seed, result, percent)
+  claim result == most or not seldom_below(@season.plan, @seed, result + cent, percent)
+
+  var low = least, high = most
+  while low < high {
+    invariant least <= low <= high <= most
+    invariant low == least or seldom_below(@season.plan, @seed, low, percent)
+    invariant high == most or not seldom_below(@season.plan, @seed, high + cent, percent)
+
+    middle = low + (high - low).div(2, :up)
+    if @chance_below(middle).is_within(percent) { low = middle } else { high = middle - cent }
+  }
+
+  low
 }
 
 // The mean of the proceeds, to the nearest cent.
@@ -104,6 +122,11 @@ pub fn Forecast.average(self) -> Money {
 
   mean = cents.div_rounded(shuffles.all.to_integer(), :half_even) else panic("a deck has an order")
   Money.units(mean.to_int() else panic("a mean is no larger than what it's the mean of"))
+}
+
+// No more than `percent` of shuffles leave proceeds of less than `amount`.
+pub spec fn seldom_below(plan: Plan, seed: Money, amount: Money, percent: Percent) -> Bool {
+  shuffles_below(plan, seed, amount) * whole <= factorial(plan.deck.cards) * percent.units
 }
 
 // How many shuffles leave proceeds of less than `amount`.

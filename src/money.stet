@@ -2,8 +2,11 @@
 
 pub type Money = Decimal(2)
 
+pub const cent: Money = 0.01
+pub const max_amount: Money = 1_000_000_000_000
+
 // An amount in a plan. The limit keeps the totals of the longest season within 64 bits.
-pub type Amount = Money where 0 <= it <= 1_000_000_000_000, "must be from 0 to a trillion"
+pub type Amount = Money where 0 <= it <= max_amount, "must be from 0 to a trillion"
 
 pub type Points = Decimal(4)
 pub type Percent = Points where 0 <= it <= 100, "must be from 0 to 100"

@@ -1,0 +1,107 @@
+// Finds the opening jackpots that the charity can afford.
+//
+// A larger seed costs more but may draw a larger crowd, so the chance of a loss can fall as well as
+// rise with it, and one binary search could miss the answer. But seeds come in *stretches* that
+// draw the same crowd in every week. Within one, the proceeds are the same and only the amount to
+// repay grows. So the searches walk down from stretch to stretch, and bisect only inside one.
+import ./books { jackpot_after, proceeds_after, tier_at, tier_for }
+import ./forecast { Forecast, Season, falling_short, seldom_below, shuffles_below }
+import ./money { Amount, Money, cent, max_amount }
+import ./plan { Plan, Tiers, max_cards }
+import ./shuffles { hands_over }
+
+part proofs/opening
+
+// No season takes in more than this, as it has at most one week for each card.
+const most_takings: Money = max_amount * max_cards
+
+// The exact chance of an overall loss is within the treasurer's limit.
+pub spec fn is_affordable(plan: Plan, seed: Money) -> Bool { can_repay(plan, seed, seed) }
+
+pub spec fn can_repay(plan: Plan, seed: Money, amount: Money) -> Bool {
+  seldom_below(plan, seed, amount, plan.loss_limit_percent)
+}
+
+pub fn largest_affordable(season: Season) -> Money? {
+  claim if result is some(largest) { largest >= 0 and is_affordable(season.plan, largest) }
+  claim every seed: Money {
+    if 0 <= seed <= most_takings and is_affordable(season.plan, seed) {
+      result is some(largest) and seed <= largest
+    }
+  }
+
+  var top = most_takings
+  while top >= 0 {
+    invariant every seed: Money {
+      if top < seed <= most_takings { not is_affordable(season.plan, seed) }
+    }
+
+    forecast = season.forecast(top)
+    bottom = stretch_start(forecast)
+    if repays(forecast, bottom) {
+      largest = forecast.percentile_between(bottom, top, season.plan.loss_limit_percent)
+      proof affordable_up_to(season.plan, bottom, top, largest)
+      proof unaffordable_from(season.plan, bottom, top, largest + cent)
+      return largest
+    }
+
+    proof unaffordable_from(season.plan, bottom, top, bottom)
+    top = bottom - cent
+  }
+
+  none
+}
+
+// The largest seed up to `ceiling` that's too risky. A treasurer would otherwise assume that
+// anything less than an affordable seed is affordable too.
+pub fn largest_unaffordable(season: Season, ceiling: Money) -> Money? {
+  claim if result is some(largest) {
+    0 <= largest <= ceiling and not is_affordable(season.plan, largest)
+  }
+
+  claim every seed: Money {
+    if 0 <= seed <= ceiling and not is_affordable(season.plan, seed) {
+      result is some(largest) and seed <= largest
+    }
+  }
+
+  var top = ceiling
+  while top >= 0 {
+    invariant top <= ceiling
+    invariant every seed: Money {
+      if top < seed <= ceiling { is_affordable(season.plan, seed) }
+    }
+
+    forecast = season.forecast(top)
+    if not repays(forecast, top) { return top }
+    bottom = stretch_start(forecast)
+    proof affordable_up_to(season.plan, bottom, top, top)
+    top = bottom - cent
+  }
+
+  none
+}
+
+fn repays(forecast: Forecast, amount: Money) -> Bool {
+  claim result == can_repay(forecast.season.plan, forecast.seed, amount)
+
+  forecast.chance_below(amount).is_within(forecast.season.plan.loss_limit_percent)
+}
+
+// The smallest seed that draws the same crowds as the forecast's.
+fn stretch_start(forecast: Forecast) -> Money {
+  require forecast.seed >= 0
+  claim is_stretch(forecast.season.plan, result, forecast.seed)
+
+  plan = forecast.season.plan
+  var slack = forecast.seed
+  for week in 0..plan.latest_week() {
+    invariant 0 <= slack <= forecast.seed
+    invariant every past in 0..week { slack <= slack_after(plan, forecast.seed, past) }
+
+    jackpot = forecast.weeks[week].jackpot
+    slack = min(slack, jackpot - tier_for(plan.takings, jackpot).from_jackpot)
+  }
+
+  forecast.seed - slack
+}

@@ -1,0 +1,92 @@
+// Why one forecast settles a whole stretch of seeds.
+part of opening
+
+// How far the jackpot could fall after this week, and still draw the same crowd in the next.
+spec fn slack_after(plan: Plan, seed: Money, week: Int) -> Money {
+  jackpot = jackpot_after(plan, seed, week)
+  jackpot - tier_at(plan.takings, jackpot).from_jackpot
+}
+
+spec fn is_stretch(plan: Plan, bottom: Money, top: Money) -> Bool {
+  0 <= bottom <= top
+    and every week in 0..plan.latest_week() { top - bottom <= slack_after(plan, top, week) }
+}
+
+proof fn affordable_up_to(plan: Plan, bottom: Money, top: Money, amount: Money) {
+  require is_stretch(plan, bottom, top)
+  claim every seed: Money {
+    if bottom <= seed <= top and seed <= amount and can_repay(plan, top, amount) {
+      is_affordable(plan, seed)
+    }
+  } by {
+    same_risk(plan, bottom, top, seed)
+    more_fall_short(plan, top, seed, amount)
+  }
+}
+
+proof fn unaffordable_from(plan: Plan, bottom: Money, top: Money, amount: Money) {
+  require is_stretch(plan, bottom, top)
+  claim every seed: Money {
+    if bottom <= seed <= top and amount <= seed and not can_repay(plan, top, amount) {
+      not is_affordable(plan, seed)
+    }
+  } by {
+    same_risk(plan, bottom, top, seed)
+    more_fall_short(plan, top, amount, seed)
+  }
+}
+
+proof fn same_risk(plan: Plan, bottom: Money, top: Money, seed: Money) {
+  require is_stretch(plan, bottom, top), bottom <= seed <= top
+  claim shuffles_below(plan, seed, seed) == shuffles_below(plan, top, seed)
+
+  prove every n in 0..plan.deck.losing_cards() + 1 {
+    falling_short(plan, seed, seed, n) == falling_short(plan, top, seed, n)
+  } by {
+    same_proceeds(plan, bottom, top, seed, min(n + 1, plan.dates.final_week()))
+  }
+}
+
+proof fn same_proceeds(plan: Plan, bottom: Money, top: Money, seed: Money, weeks: Int) {
+  require is_stretch(plan, bottom, top), bottom <= seed <= top, 0 <= weeks <= plan.latest_week()
+  claim jackpot_after(plan, seed, weeks) == jackpot_after(plan, top, weeks) - (top - seed)
+  claim proceeds_after(plan, seed, weeks) == proceeds_after(plan, top, weeks)
+
+  if weeks > 0 {
+    same_proceeds(plan, bottom, top, seed, weeks - 1)
+    prove top - seed <= slack_after(plan, top, weeks - 1)
+    same_tier(
+      plan.takings,
+      jackpot_after(plan, seed, weeks - 1),
+      jackpot_after(plan, top, weeks - 1),
+    )
+  }
+}
+
+proof fn same_tier(tiers: Tiers, smaller: Money, larger: Money) {
+  require tier_at(tiers, larger).from_jackpot <= smaller <= larger
+  claim tier_at(tiers, smaller) == tier_at(tiers, larger)
+}
+
+proof fn more_fall_short(plan: Plan, seed: Money, less: Money, more: Money) {
+  require less <= more
+  claim shuffles_below(plan, seed, less) <= shuffles_below(plan, seed, more)
+
+  prove every n in 0..plan.deck.losing_cards() + 1 {
+    falling_short(plan, seed, less, n) <= falling_short(plan, seed, more, n)
+  } by {
+    proceeds = proceeds_after(plan, seed, min(n + 1, plan.dates.final_week()))
+    fewer_hands_over(plan.deck.prizes(), n, proceeds - more, proceeds - less)
+  }
+}
+
+proof fn fewer_hands_over(prizes: [Amount], size: Int, less: Money, more: Money) {
+  require less <= more
+  claim hands_over(prizes, size, more) <= hands_over(prizes, size, less)
+
+  if prizes.last() is some(last) {
+    rest = prizes[..prizes.size - 1]
+    fewer_hands_over(rest, size, less, more)
+    fewer_hands_over(rest, size - 1, less - last, more - last)
+  }
+}
