@@ -3,6 +3,11 @@ A deck of 54, with 1 jackpot card and 9 consolation cards.
 The first draw is on 2027-02-05.
 On 2027-05-21 (week 16), drawing continues until someone wins.
 
+LARGEST AFFORDABLE OPENING JACKPOT: $325.00
+Your limit on the chance of an overall loss is 5%.
+With this jackpot, the chance is 4.29% (exactly 54277/1265004).
+Every smaller opening jackpot is within the limit too.
+
 PROCEEDS, WITH AN OPENING JACKPOT OF $500.00
                           Proceeds  Less the seed
 Lowest possible           -$175.00       -$675.00
@@ -13,6 +18,7 @@ Highest possible        $12,132.50     $11,632.50
 Average                  $9,215.79      $8,715.79
 
 The chance of an overall loss is 5.78% (exactly 456589/7906275).
+That is OVER your limit of 5%.
 
 WHERE THE MONEY GOES
                              Worst course  Best course

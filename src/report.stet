@@ -3,14 +3,26 @@ import unicode
 import ./books { Books }
 import ./chance { Chance }
 import ./forecast { Forecast, Season }
-import ./money { Money, dollars }
+import ./money { Money, cent, dollars }
+import ./opening { largest_affordable, largest_unaffordable }
 import ./plan { Plan }
 
 pub fn write(plan: Plan) -> Text {
   season = Season(plan)
-  forecast = season.forecast(plan.opening_jackpot else 0)
-  sections = [heading(plan), proceeds(forecast), extremes(forecast), ending_weeks(forecast)]
+  suggested = largest_affordable(season)
+  forecast = season.forecast(seed_to_report(plan, suggested))
+  sections = [
+    heading(plan),
+    suggestion(season, suggested),
+    proceeds(forecast),
+    extremes(forecast),
+    ending_weeks(forecast),
+  ]
   sections.join("\n")
+}
+
+fn seed_to_report(plan: Plan, suggested: Money?) -> Money {
+  if plan.opening_jackpot is some(chosen) { chosen } else { suggested else 0 }
 }
 
 fn heading(plan: Plan) -> Text {
@@ -24,6 +36,34 @@ fn heading(plan: Plan) -> Text {
     The first draw is on {plan.dates.first}.
     On {plan.dates.final} (week {plan.dates.final_week()}), drawing continues until someone wins.
 
+    """
+}
+
+fn suggestion(season: Season, suggested: Money?) -> Text {
+  title = "LARGEST AFFORDABLE OPENING JACKPOT"
+  seed = suggested else return """
+    {title}: NONE
+    No opening jackpot keeps the chance of an overall loss within {limit(season.plan)}.
+    Starting from $0.00, it is {exactly(season.forecast(0).chance_of_loss())}.
+
+    """
+  """
+    {title}: {dollars(seed)}
+    Your limit on the chance of an overall loss is {limit(season.plan)}.
+    With this jackpot, the chance is {exactly(season.forecast(seed).chance_of_loss())}.
+    {smaller_seeds(season, seed)}
+
+    """
+}
+
+fn smaller_seeds(season: Season, suggested: Money) -> Text {
+  if suggested == 0 { return "The jackpot has to start empty." }
+  risky = largest_unaffordable(season, suggested)
+    else return "Every smaller opening jackpot is within the limit too."
+  """
+    Take care: a smaller jackpot draws a different crowd, and isn't always safer.
+    Anything from {dollars(risky + cent)} to {dollars(suggested)} is within the limit,
+    but at {dollars(risky)} the chance is {exactly(season.forecast(risky).chance_of_loss())}.
     """
 }
 
@@ -41,10 +81,14 @@ fn proceeds(forecast: Forecast) -> Text {
     rows.push([label, dollars(amount), dollars(amount - forecast.seed)])
   }
 
+  plan = forecast.season.plan
+  loss = forecast.chance_of_loss()
+  verdict = if loss.is_within(plan.loss_limit_percent) { "within" } else { "OVER" }
   """
     PROCEEDS, WITH AN OPENING JACKPOT OF {dollars(forecast.seed)}
     {columns(rows)}
-    The chance of an overall loss is {exactly(forecast.chance_of_loss())}.
+    The chance of an overall loss is {exactly(loss)}.
+    That is {verdict} your limit of {limit(plan)}.
 
     """
 }
@@ -104,6 +148,8 @@ fn ending_weeks(forecast: Forecast) -> Text {
 
   "WHEN THE JACKPOT IS WON\n{columns(rows)}"
 }
+
+fn limit(plan: Plan) -> Text { "{plan.loss_limit_percent.text().without_trailing_zeros()}%" }
 
 fn exactly(chance: Chance) -> Text { "{chance.percent()} (exactly {chance.fraction()})" }
 

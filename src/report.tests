@@ -1,0 +1,47 @@
+import time
+import ./model { Game }
+import ./plan { Dates, Deck, Expenses, Tier }
+
+const example: [u8] = embed "../examples/queen-of-hearts.json"
+
+fn unseeded() -> Plan { Plan { ..Plan.parse(example), opening_jackpot: none } }
+
+test "a plan with no opening jackpot is worked out for the suggested one" {
+  text = write(unseeded())
+  expect text.contains("LARGEST AFFORDABLE OPENING JACKPOT: $325.00\n")
+  expect text.contains("PROCEEDS, WITH AN OPENING JACKPOT OF $325.00\n")
+  expect text.contains("That is within your limit of 5%.")
+}
+
+test "if nothing is affordable, the report says so and starts from an empty jackpot" {
+  text = write(Plan { ..unseeded(), loss_limit_percent: 1.5 })
+  expect text.contains("LARGEST AFFORDABLE OPENING JACKPOT: NONE\n")
+  expect text.contains("PROCEEDS, WITH AN OPENING JACKPOT OF $0.00\n")
+  expect text.contains("That is OVER your limit of 1.5%.")
+}
+
+test "the report warns when a smaller jackpot is too risky" {
+  takings: List<Tier> = [
+    Tier { from_jackpot: 0, weekly: 100 },
+    Tier { from_jackpot: 2000, weekly: 4000 },
+  ]
+  text = write(Plan { ..unseeded(), takings })
+  expect text.contains("Anything from $1,960.00 to $5,170.00 is within the limit")
+}
+
+test "a deck of one card ends on the first night" {
+  text = write(Plan { ..unseeded(), deck: Deck { cards: 1 }, expenses: Expenses { setup: 285 } })
+  expect text.contains("The jackpot has to start empty.")
+  expect text.ends_with("\n1     2027-02-05    100%        1  $240.00          $0.00  $0.00\n")
+}
+
+test "a final date that the deck never lasts until changes nothing" {
+  dates = Dates { ..unseeded().dates, final: time.Date { year: 9999, month: 12, day: 31 } }
+  text = write(Plan { ..unseeded(), dates })
+  expect text.lines().last()?.starts_with("54    2028-02-11   1.85%     1/54") == true
+}
+
+test "the suggested jackpot is never reported as over the limit" (game: Game) {
+  text = write(game.plan())
+  expect text.contains("OVER your limit") == text.contains("JACKPOT: NONE")
+}
