@@ -25,13 +25,17 @@ fn complain(failure: Failure, message: Str) -> u8 {
 }
 
 fn describe_mistake(source: [u8], mistake: json.Error) -> Text {
+  // The reason for an unknown name already gives its place.
+  reason = "{mistake.reason}"
+  if reason.starts_with("line ") { return reason }
+
   var parts = List<Text>()
   if mistake.offset is some(offset) {
     parts.push("line {scan.position(source.utf8_lossy(), offset).line}")
   }
 
   if not mistake.path.is_empty() { parts.push(mistake.path) }
-  parts.push("{mistake.reason}")
+  parts.push(reason)
   parts.join(": ")
 }
 

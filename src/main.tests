@@ -31,6 +31,13 @@ test "a mistake in the plan is reported with its place" with scenarios {
   })
 }
 
+test "a misspelled name's line is given once" with scenarios {
+  with_tool(() => {
+    expect run_command("-", input: example.utf8_lossy().replace("setup", "stup")).stderr
+      == "jackpot: line 12: stup isn't allowed here. Did you mean setup?\n"
+  })
+}
+
 test "a missing file is reported" with scenarios {
   with_tool(() => {
     expect run_command("x")
