@@ -21,7 +21,7 @@ expect_text() {
 examples=$(dirname "$0")/../examples
 
 expect_exit 0 "$PROGRAM" "$examples/queen-of-hearts.json"
-expect_text out 'A deck of 54'
+diff "$examples/queen-of-hearts.txt" out
 
 echo '{}' > empty.json
 expect_exit 1 "$PROGRAM" empty.json

@@ -1,0 +1,52 @@
+#!/usr/bin/env python3
+"""Runs the built program on the largest deck and amounts, and on a deck of all different prizes."""
+import json
+import os
+import subprocess
+from fractions import Fraction
+
+TRILLION = 10**12
+
+
+def report(deck, **rest):
+    plan = {"deck": deck, "dates": {"first": "2027-02-05", "final": "9999-12-31"}, **rest}
+    text = subprocess.check_output([os.environ["PROGRAM"], "-"], input=json.dumps(plan), text=True)
+    weeks = text.split("WHEN THE JACKPOT IS WON\n")[1].splitlines()[1:]
+    assert sum(Fraction(week.split()[3]) for week in weeks) == 1
+    return " ".join(text.split())
+
+
+# The most that a season can raise: a trillion a week for 1,000 weeks.
+text = report(
+    {"cards": 1000},
+    shares={"jackpot_percent": 0},
+    takings=[{"from_jackpot": 0, "weekly": TRILLION}],
+    loss_limit_percent=99.9999,
+)
+assert "AFFORDABLE OPENING JACKPOT: $1,000,000,000,000,000.00" in text
+
+# The most that it can lose: the setup, 1,000 weeks, 999 prizes and the seed, at a trillion each.
+text = report(
+    {"cards": 1000, "consolation": [{"cards": 999, "prize": TRILLION}]},
+    shares={"jackpot_percent": 100},
+    expenses={"setup": TRILLION, "weekly": TRILLION},
+    takings=[{"from_jackpot": 0, "weekly": TRILLION}],
+    opening_jackpot=TRILLION,
+    loss_limit_percent=99.9999,
+)
+assert "AFFORDABLE OPENING JACKPOT: NONE" in text
+assert "Lowest possible -$2,000,000,000,000,000.00 -$2,001,000,000,000,000.00" in text
+
+# A double deck that pays $1 to $106. The best course lasts 107 weeks, and so pays all $5,671.
+text = report(
+    {
+        "cards": 108,
+        "jackpot_cards": 2,
+        "consolation": [{"cards": 1, "prize": prize} for prize in range(1, 107)],
+    },
+    shares={"jackpot_percent": 50},
+    takings=[{"from_jackpot": 1001 * row, "weekly": 1000} for row in range(50)],
+    loss_limit_percent=0,
+)
+assert "AFFORDABLE OPENING JACKPOT: $500.00" in text
+assert "Highest possible $47,829.00" in text
