@@ -136,6 +136,7 @@ pub spec fn shuffles_below(plan: Plan, seed: Money, amount: Money) -> Int {
 
 // How many of those have just this many misses.
 pub spec fn falling_short(plan: Plan, seed: Money, amount: Money, misses: Int) -> Int {
+  opaque
   week = min(misses + 1, plan.dates.final_week())
   shuffles_over(plan.deck, misses, proceeds_after(plan, seed, week) - amount)
 }

@@ -8,7 +8,9 @@ import ./books { jackpot_after, proceeds_after, tier_at, tier_for }
 import ./forecast { Forecast, Season, falling_short, seldom_below, shuffles_below }
 import ./money { Amount, Money, cent, max_amount }
 import ./plan { Plan, Tiers, max_cards }
-import ./shuffles { hands_over }
+import ./shuffles {
+  all_shuffles_over, every_shuffle_is_counted, factorial, hands_over, shuffles_with,
+}
 
 part proofs/opening
 
@@ -25,15 +27,21 @@ pub spec fn can_repay(plan: Plan, seed: Money, amount: Money) -> Bool {
 pub fn largest_affordable(season: Season) -> Money? {
   claim if result is some(largest) { largest >= 0 and is_affordable(season.plan, largest) }
   claim every seed: Money {
-    if 0 <= seed <= most_takings and is_affordable(season.plan, seed) {
+    if seed >= 0 and is_affordable(season.plan, seed) {
       result is some(largest) and seed <= largest
     }
+  }
+
+  prove every seed: Money {
+    if seed > most_takings { not is_affordable(season.plan, seed) }
+  } by {
+    certain_loss(season.plan, seed)
   }
 
   var top = most_takings
   while top >= 0 {
     invariant every seed: Money {
-      if top < seed <= most_takings { not is_affordable(season.plan, seed) }
+      if seed > top { not is_affordable(season.plan, seed) }
     }
 
     forecast = season.forecast(top)

@@ -60,9 +60,13 @@ pub fn Plan.parse(source: [u8]) -> Plan { json.decode_strict<Plan>(source) }
 // The most cards that can be turned without finding a jackpot card.
 pub fn Deck.losing_cards(self) -> Int { @cards - @jackpot_cards }
 
+pub fn Deck.consolation_cards(self) -> Int { @consolation.sum(kind => kind.cards) }
+
 // What each losing card pays. The blanks come first, since they're cheapest to count before the
 // prizes have spread the totals out.
 pub fn Deck.prizes(self) -> List<Amount> {
+  claim never panics
+  claim terminates
   claim result.size == @losing_cards()
   claim every prize: Amount {
     if prize > 0 {
@@ -71,8 +75,15 @@ pub fn Deck.prizes(self) -> List<Amount> {
     }
   }
 
-  paying = @consolation.flat_map(kind => List.filled(kind.cards, kind.prize))
-  List.filled(@losing_cards() - paying.size, Amount(0)) + paying
+  blanks = @losing_cards() - @consolation_cards()
+  var prizes = List.filled(blanks, Amount(0))
+  for at, kind in @consolation {
+    invariant prizes.size == blanks + @consolation[..at].sum(each => each.cards) <= max_cards
+
+    prizes.grow_by(kind.cards, kind.prize)
+  }
+
+  prizes
 }
 
 // Weeks are numbered from 1.

@@ -28,8 +28,7 @@ fn seed_to_report(plan: Plan, suggested: Money?) -> Money {
 fn heading(plan: Plan) -> Text {
   deck = plan.deck
   jackpot_cards = deck.jackpot_cards.with_noun("jackpot card", "jackpot cards")
-  consolation_cards =
-    deck.consolation.sum(kind => kind.cards).with_noun("consolation card", "consolation cards")
+  consolation_cards = deck.consolation_cards().with_noun("consolation card", "consolation cards")
   """
     THE SEASON
     A deck of {deck.cards.with_commas()}, with {jackpot_cards} and {consolation_cards}.

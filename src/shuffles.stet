@@ -8,6 +8,8 @@ import ./money { Amount, Money }
 import ./plan { Deck }
 import ./tally { AnyAmount, Tally }
 
+part proofs/shuffles
+
 // Both lists are indexed by the number of misses.
 pub type Shuffles {
   pub readonly deck: Deck,
@@ -126,6 +128,29 @@ pub spec fn shuffles_over(deck: Deck, misses: Int, amount: Money) -> Int {
   hands_over(deck.prizes(), misses, amount) * shuffles_per_hand(deck, misses)
 }
 
+pub spec fn shuffles_with(deck: Deck, misses: Int) -> Int {
+  choose(deck.losing_cards(), misses) * shuffles_per_hand(deck, misses)
+}
+
+// The counts add up to all the orders of the deck, so no chance is lost or made up.
+pub proof fn every_shuffle_is_counted(deck: Deck) {
+  claim range_list(0, deck.losing_cards() + 1).sum(n => shuffles_with(deck, n))
+    == factorial(deck.cards)
+
+  ended_or_still_going(deck, deck.losing_cards() + 1)
+}
+
+pub spec fn choose(n: Int, k: Int) -> Int {
+  claim if k < 0 or k > n >= 0 { result == 0 }
+  claim if k == 0 { result == 1 }
+
+  if n <= 0 {
+    return if k == 0 { 1 } else { 0 }
+  }
+
+  choose(n - 1, k) + choose(n - 1, k - 1)
+}
+
 pub spec fn factorial(n: Int) -> Int {
   claim result >= 1
 
@@ -139,16 +164,4 @@ spec fn counts_size(tally: Tally, prizes: [Amount], size: Int) -> Bool {
 
 spec fn counts_hands(hands: [Tally], prizes: [Amount]) -> Bool {
   every size in 0..hands.size { counts_size(hands[size], prizes, size) }
-}
-
-proof fn one_more_card(prizes: [Amount], at: Int, size: Int, amount: Money) {
-  require 0 <= at < prizes.size
-  claim hands_over(prizes[..at + 1], size, amount)
-    == hands_over(prizes[..at], size, amount)
-      + hands_over(prizes[..at], size - 1, amount - prizes[at])
-}
-
-proof fn counts_at(tally: Tally, prizes: [Amount], size: Int, amount: Money) {
-  require counts_size(tally, prizes, size)
-  claim tally.over(amount) == hands_over(prizes, size, amount)
 }

@@ -1,4 +1,4 @@
-// Why one forecast settles a whole stretch of seeds.
+// Why one forecast settles a whole stretch of seeds, and why the search starts high enough.
 part of opening
 
 // How far the jackpot could fall after this week, and still draw the same crowd in the next.
@@ -89,4 +89,27 @@ proof fn fewer_hands_over(prizes: [Amount], size: Int, less: Money, more: Money)
     fewer_hands_over(rest, size, less, more)
     fewer_hands_over(rest, size - 1, less - last, more - last)
   }
+}
+
+proof fn certain_loss(plan: Plan, seed: Money) {
+  require seed > most_takings
+  claim not is_affordable(plan, seed)
+
+  prove every n in 0..plan.deck.losing_cards() + 1 {
+    falling_short(plan, seed, seed, n) == shuffles_with(plan.deck, n)
+  } by {
+    weeks = min(n + 1, plan.dates.final_week())
+    proceeds_are_bounded(plan, seed, weeks)
+    all_shuffles_over(plan.deck, n, proceeds_after(plan, seed, weeks) - seed)
+  }
+
+  every_shuffle_is_counted(plan.deck)
+  prove shuffles_below(plan, seed, seed) == factorial(plan.deck.cards)
+}
+
+proof fn proceeds_are_bounded(plan: Plan, seed: Money, weeks: Int) {
+  require weeks >= 0
+  claim proceeds_after(plan, seed, weeks) <= max_amount * weeks
+
+  if weeks > 0 { proceeds_are_bounded(plan, seed, weeks - 1) }
 }
