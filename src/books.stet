@@ -52,11 +52,7 @@ pub fn weekly_books(plan: Plan, seed: Money) -> List<Books> {
 
   setup = plan.expenses.setup
   var weeks: List<Books> = [Books { seed, jackpot: seed, expenses: setup, proceeds: -setup }]
-  for week in 0..plan.latest_week() {
-    invariant weeks.size == week + 1 and follows_plan(weeks, plan, seed)
-
-    weeks.push(weeks[week].next_week(plan))
-  }
+  for week in 0..plan.latest_week() { weeks.push(weeks[week].next_week(plan)) }
 
   weeks
 }

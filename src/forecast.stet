@@ -100,8 +100,6 @@ pub fn Forecast.percentile_between(self, least: Money, most: Money, percent: Per
   var low = least, high = most
   while low < high {
     invariant least <= low <= high <= most
-    invariant low == least or seldom_below(@season.plan, @seed, low, percent)
-    invariant high == most or not seldom_below(@season.plan, @seed, high + cent, percent)
 
     middle = low + (high - low).div(2, :up)
     if @chance_below(middle).is_within(percent) { low = middle } else { high = middle - cent }

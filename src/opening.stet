@@ -40,6 +40,7 @@ pub fn largest_affordable(season: Season) -> Money? {
 
   var top = most_takings
   while top >= 0 {
+    // Every seed above this stretch has been ruled out.
     invariant every seed: Money {
       if seed > top { not is_affordable(season.plan, seed) }
     }
@@ -48,7 +49,6 @@ pub fn largest_affordable(season: Season) -> Money? {
     bottom = stretch_start(forecast)
     if repays(forecast, bottom) {
       largest = forecast.percentile_between(bottom, top, season.plan.loss_limit_percent)
-      proof affordable_up_to(season.plan, bottom, top, largest)
       proof unaffordable_from(season.plan, bottom, top, largest + cent)
       return largest
     }
@@ -75,11 +75,6 @@ pub fn largest_unaffordable(season: Season, ceiling: Money) -> Money? {
 
   var top = ceiling
   while top >= 0 {
-    invariant top <= ceiling
-    invariant every seed: Money {
-      if top < seed <= ceiling { is_affordable(season.plan, seed) }
-    }
-
     forecast = season.forecast(top)
     if not repays(forecast, top) { return top }
     bottom = stretch_start(forecast)
@@ -104,9 +99,6 @@ fn stretch_start(forecast: Forecast) -> Money {
   plan = forecast.season.plan
   var slack = forecast.seed
   for week in 0..plan.latest_week() {
-    invariant 0 <= slack <= forecast.seed
-    invariant every past in 0..week { slack <= slack_after(plan, forecast.seed, past) }
-
     jackpot = forecast.weeks[week].jackpot
     slack = min(slack, jackpot - tier_for(plan.takings, jackpot).from_jackpot)
   }

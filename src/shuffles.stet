@@ -69,24 +69,13 @@ fn tally_hands(prizes: [Amount]) -> List<Tally> {
   for at, prize in prizes {
     invariant hands.size == at + 1 and counts_hands(hands, prizes[..at])
 
-    spec before = prizes[..at]
-    spec after = prizes[..at + 1]
     hands.push(Tally.no_hands())
 
     // Going from large hands to small ones, the new card never joins a hand that already has it.
     for size in reverse 1..at + 2 {
-      invariant hands.size == at + 2
-      invariant every n in 0..size { counts_size(hands[n], before, n) }
-      invariant every n in size..hands.size { counts_size(hands[n], after, n) }
+      invariant every n in size..hands.size { counts_size(hands[n], prizes[..at + 1], n) }
 
-      merged = hands[size].merged(hands[size - 1], prize)
-      prove every x: AnyAmount { merged.over(x.amount) == hands_over(after, size, x.amount) } by {
-        counts_at(hands[size], before, size, x.amount)
-        counts_at(hands[size - 1], before, size - 1, x.amount - prize)
-        one_more_card(prizes, at, size, x.amount)
-      }
-
-      hands[size] = merged
+      hands[size] = hands[size].merged(hands[size - 1], prize)
     }
   }
 

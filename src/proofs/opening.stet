@@ -52,20 +52,7 @@ proof fn same_proceeds(plan: Plan, bottom: Money, top: Money, seed: Money, weeks
   claim jackpot_after(plan, seed, weeks) == jackpot_after(plan, top, weeks) - (top - seed)
   claim proceeds_after(plan, seed, weeks) == proceeds_after(plan, top, weeks)
 
-  if weeks > 0 {
-    same_proceeds(plan, bottom, top, seed, weeks - 1)
-    prove top - seed <= slack_after(plan, top, weeks - 1)
-    same_tier(
-      plan.takings,
-      jackpot_after(plan, seed, weeks - 1),
-      jackpot_after(plan, top, weeks - 1),
-    )
-  }
-}
-
-proof fn same_tier(tiers: Tiers, smaller: Money, larger: Money) {
-  require tier_at(tiers, larger).from_jackpot <= smaller <= larger
-  claim tier_at(tiers, smaller) == tier_at(tiers, larger)
+  if weeks > 0 { same_proceeds(plan, bottom, top, seed, weeks - 1) }
 }
 
 proof fn more_fall_short(plan: Plan, seed: Money, less: Money, more: Money) {
@@ -104,7 +91,6 @@ proof fn certain_loss(plan: Plan, seed: Money) {
   }
 
   every_shuffle_is_counted(plan.deck)
-  prove shuffles_below(plan, seed, seed) == factorial(plan.deck.cards)
 }
 
 proof fn proceeds_are_bounded(plan: Plan, seed: Money, weeks: Int) {

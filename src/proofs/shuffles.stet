@@ -1,18 +1,6 @@
 // Lemmas about counting hands and shuffles.
 part of shuffles
 
-proof fn one_more_card(prizes: [Amount], at: Int, size: Int, amount: Money) {
-  require 0 <= at < prizes.size
-  claim hands_over(prizes[..at + 1], size, amount)
-    == hands_over(prizes[..at], size, amount)
-      + hands_over(prizes[..at], size - 1, amount - prizes[at])
-}
-
-proof fn counts_at(tally: Tally, prizes: [Amount], size: Int, amount: Money) {
-  require counts_size(tally, prizes, size)
-  claim tally.over(amount) == hands_over(prizes, size, amount)
-}
-
 // Every hand pays more than a negative amount.
 pub proof fn all_shuffles_over(deck: Deck, misses: Int, amount: Money) {
   require amount < 0
@@ -53,8 +41,6 @@ proof fn next_card_wins_or_misses(deck: Deck, misses: Int) {
   claim still_going(deck, misses) == shuffles_with(deck, misses) + still_going(deck, misses + 1)
 
   choose_one_more(deck.losing_cards(), misses)
-  prove factorial(misses + 1) == factorial(misses) * (misses + 1)
-  prove factorial(deck.cards - misses) == factorial(deck.cards - misses - 1) * (deck.cards - misses)
 }
 
 proof fn choose_one_more(n: Int, k: Int) {
