@@ -19,3 +19,15 @@
 4. No season ends outside the reported range of proceeds, and both ends of it can happen.
 5. The suggested opening jackpot keeps the exact chance of an overall loss within my limit.
 6. No larger opening jackpot does, and I'm told that none is affordable only when that's so.
+
+## Other rules
+- A week's takings depend on the jackpot that it starts with. Its winner gets that week's share too.
+- Each share of a week's takings is rounded down to a cent, and the odd cents stay with the charity.
+- The final night has one week's takings, expenses and raffle prize, however many cards are turned.
+- The first jackpot card ends the season, even if the deck has several.
+- Takings may fall from one row to the next, as well as rise.
+- A chance of a loss that equals the limit is within it.
+- If no opening jackpot is affordable and the plan gives none, the report is for $0.00. A report
+  exits with 0, even when it's over the limit.
+- If several weeks tie for the worst or the best course, the earliest is shown.
+- A chance that would round to 0% or 100% is shown as <0.01% or >99.99%.
