@@ -47,7 +47,9 @@ fn main() -> u8 {
 
   plan = Plan.parse(source) catch e { return complain(:invalid_plan, describe_mistake(source, e)) }
   text = report.write(plan)
-  io.with_stdout(print => print(text)) catch e {
+
+  // A buffered print would end the program silently if the reader of a pipe has gone.
+  io.write_stdout(text) catch e {
     return complain(:output_lost, "the report is incomplete: {e}")
   }
 

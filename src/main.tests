@@ -1,5 +1,5 @@
 // These tests run the real main on a simulated machine.
-import server/scenarios { CommandResult, run_command }
+import server/scenarios { CommandResult, run_command, start_command }
 
 const example: [u8] = embed "../examples/queen-of-hearts.json"
 const example_report: [u8] = embed "../examples/queen-of-hearts.txt"
@@ -42,5 +42,25 @@ test "a missing file is reported" with scenarios {
   with_tool(() => {
     expect run_command("x")
       == CommandResult { exit_code: 2, stderr: "jackpot: \"x\": no such file or folder\n" }
+  })
+}
+
+test "a wrong command line is reported" with scenarios {
+  with_tool(() => {
+    expect run_command("") == CommandResult {
+      exit_code: 2,
+      stderr: "jackpot: too few arguments for PLAN: expected 1 (see --help)\n",
+    }
+  })
+}
+
+test "a report that nobody can read isn't passed off as written" with scenarios {
+  with_tool(() => {
+    command = start_command("-")
+    command.close_output()
+    command.type_bytes(example)
+    command.close_input()
+    expect command.wait_for_exit(1s) == 3
+    expect command.stderr().starts_with("jackpot: the report is incomplete: ")
   })
 }
