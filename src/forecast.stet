@@ -4,7 +4,9 @@ import ./books { Books, follows_plan, proceeds_after, weekly_books }
 import ./chance { Chance }
 import ./money { Money, Percent, cent, whole }
 import ./plan { Plan }
-import ./shuffles { Shuffles, factorial, shuffles_over }
+import ./shuffles { Shuffles, every_shuffle_is_counted, factorial, shuffles_over, shuffles_with }
+
+part proofs/forecast
 
 // A plan whose shuffles have been counted. That's the slow part, and serves every opening jackpot.
 pub type Season { pub readonly plan: Plan, shuffles: Shuffles }
@@ -35,15 +37,36 @@ pub fn Season.forecast(self, seed: Money) -> Forecast {
 }
 
 pub fn Forecast.endings(self) -> List<Ending> {
-  List.filled_by(@season.plan.latest_week(), index => @ending(index + 1))
+  claim result.size == @season.plan.latest_week()
+  claim every index, ending in result {
+    ending.week == index + 1 and has_true_odds(@season.plan, ending)
+  }
+
+  // Somebody wins by the final date: the odds add up to exactly 1.
+  claim result.size <= @season.plan.dates.final_week()
+  claim result.sum(ending => ending.chance.ways.value()) == factorial(@season.plan.deck.cards)
+
+  endings = List.filled_by(@season.plan.latest_week(), index => @ending(index + 1))
+  proof odds_add_up(@season.plan, endings)
+  endings
 }
 
 fn Forecast.ending(self, week: Int) -> Ending {
+  require 1 <= week <= @season.plan.latest_week()
+  claim result.week == week and has_true_odds(@season.plan, result)
+
   Season { plan, shuffles } = @season
   fewest_misses = week - 1
   most_misses = if week == plan.latest_week() { plan.deck.losing_cards() } else { fewest_misses }
   var count = Nat.zero()
-  for misses in fewest_misses..=most_misses { count = count.add(shuffles.count(misses)) }
+  for misses in fewest_misses..most_misses + 1 {
+    invariant count.value()
+      == range_list(fewest_misses, misses).sum(n => shuffles_with(plan.deck, n))
+
+    count = count.add(shuffles.count(misses))
+  }
+
+  proof misses_of_week(plan, week, plan.deck.losing_cards() + 1)
 
   (least_paid, _) = shuffles.consolation_range(fewest_misses)
   (_, most_paid) = shuffles.consolation_range(most_misses)
@@ -120,6 +143,25 @@ pub fn Forecast.average(self) -> Money {
 
   mean = cents.div_rounded(shuffles.all.to_integer(), :half_even) else panic("a deck has an order")
   Money.units(mean.to_int() else panic("a mean is no larger than what it's the mean of"))
+}
+
+pub spec fn has_true_odds(plan: Plan, ending: Ending) -> Bool {
+  ending.chance.ways.value() == shuffles_ending_in(plan, ending.week)
+    and ending.chance.out_of.value() == factorial(plan.deck.cards)
+}
+
+// How many shuffles end the season in this week.
+pub spec fn shuffles_ending_in(plan: Plan, week: Int) -> Int {
+  range_list(0, plan.deck.losing_cards() + 1).sum(n => ending_in(plan, week, n))
+}
+
+// How many of those have just this many misses.
+pub spec fn ending_in(plan: Plan, week: Int, misses: Int) -> Int {
+  if min(misses + 1, plan.dates.final_week()) == week {
+    shuffles_with(plan.deck, misses)
+  } else {
+    0
+  }
 }
 
 // No more than `percent` of shuffles leave proceeds of less than `amount`.

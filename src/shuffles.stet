@@ -4,7 +4,7 @@
 // holds, and what they pay.
 import big { Integer, Nat }
 import ./chance { Chance, times }
-import ./money { Amount, Money }
+import ./money { Amount, Money, cent }
 import ./plan { Deck }
 import ./tally { AnyAmount, Tally }
 
@@ -36,7 +36,12 @@ pub fn Shuffles.new(deck: Deck) -> Shuffles {
 }
 
 // How many shuffles have just this many misses.
-pub fn Shuffles.count(self, misses: Size) -> Nat { @hands[misses].count().mul(@per_hand[misses]) }
+pub fn Shuffles.count(self, misses: Size) -> Nat {
+  claim result.value() == shuffles_with(@deck, misses)
+
+  proof all_shuffles_over(@deck, misses, -cent)
+  @hands[misses].count().mul(@per_hand[misses])
+}
 
 // How many of those pay more than `amount` in consolation prizes.
 pub fn Shuffles.count_over(self, misses: Size, amount: Money) -> Nat {

@@ -1,7 +1,7 @@
 // Counts hands of cards by the total of their prizes. Hands with the same total share an entry, so
 // a real deck's 2^53 hands take a few thousand entries.
 import big { Integer, Nat }
-import ./money { Money }
+import ./money { Amount, Money, cent }
 
 // `hands` have this total or more. Counting them that way makes a lookup one binary search.
 data Step { total: Money, hands: Nat }
@@ -9,6 +9,7 @@ data Step { total: Money, hands: Nat }
 // There's a step for each total that some hand has.
 pub type Tally { steps: List<Step> }
   claim is_rising(@steps)
+  claim every step in @steps { step.total >= 0 }
 
 spec fn is_rising(steps: [Step]) -> Bool {
   every j in 0..steps.size {
@@ -50,7 +51,11 @@ pub fn Tally.empty_hand() -> Tally {
   Tally { steps: [Step { total: 0, hands: Nat.from_u64(1) }] }
 }
 
-pub fn Tally.count(self) -> Nat { @count_from(0) }
+pub fn Tally.count(self) -> Nat {
+  claim result.value() == @over(-cent)
+
+  @count_from(0)
+}
 
 pub fn Tally.count_over(self, amount: Money) -> Nat {
   claim result.value() == @over(amount)
@@ -81,7 +86,7 @@ pub fn Tally.total_cents(self) -> Integer {
 }
 
 // These hands, together with each of `others` with one more card in it, which pays `prize`.
-pub fn Tally.merged(self, others: Tally, prize: Money) -> Tally {
+pub fn Tally.merged(self, others: Tally, prize: Amount) -> Tally {
   claim every x: AnyAmount {
     result.over(x.amount) == @over(x.amount) + others.over(x.amount - prize)
   }

@@ -1,0 +1,44 @@
+// Why the ending weeks cover every shuffle.
+part of forecast
+
+// Each week but the latest has one number of misses, and the latest has all that are left.
+proof fn misses_of_week(plan: Plan, week: Int, end: Int) {
+  require 1 <= week <= plan.latest_week(), 0 <= end <= plan.deck.losing_cards() + 1
+  claim range_list(0, end).sum(n => ending_in(plan, week, n))
+    == if end < week {
+      0
+    } else {
+      range_list(week - 1, if week == plan.latest_week() { end } else { week })
+        .sum(n => shuffles_with(plan.deck, n))
+    }
+
+  if end > 0 { misses_of_week(plan, week, end - 1) }
+}
+
+proof fn odds_add_up(plan: Plan, endings: [Ending]) {
+  require endings.size == plan.latest_week()
+  require every index, ending in endings {
+    ending.week == index + 1 and has_true_odds(plan, ending)
+  }
+
+  claim endings.sum(ending => ending.chance.ways.value()) == factorial(plan.deck.cards)
+
+  odds_so_far(plan, endings, endings.size)
+  every_shuffle_is_counted(plan.deck)
+}
+
+proof fn odds_so_far(plan: Plan, endings: [Ending], weeks: Int) {
+  require 0 <= weeks <= endings.size == plan.latest_week()
+  require every index, ending in endings {
+    ending.week == index + 1 and has_true_odds(plan, ending)
+  }
+
+  claim endings[..weeks].sum(ending => ending.chance.ways.value())
+    == range_list(0, if weeks == endings.size { plan.deck.losing_cards() + 1 } else { weeks })
+      .sum(n => shuffles_with(plan.deck, n))
+
+  if weeks > 0 {
+    odds_so_far(plan, endings, weeks - 1)
+    misses_of_week(plan, weeks, plan.deck.losing_cards() + 1)
+  }
+}
