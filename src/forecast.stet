@@ -4,7 +4,10 @@ import ./books { Books, follows_plan, proceeds_after, weekly_books }
 import ./chance { Chance }
 import ./money { Money, Percent, cent, whole }
 import ./plan { Plan }
-import ./shuffles { Shuffles, every_shuffle_is_counted, factorial, shuffles_over, shuffles_with }
+import ./shuffles {
+  Shuffles, always_pays, fewer_shuffles_over, more_misses_pay_more, never_exceeds,
+  every_shuffle_is_counted, factorial, shuffles_over, shuffles_with,
+}
 
 part proofs/forecast
 
@@ -42,6 +45,8 @@ pub fn Forecast.endings(self) -> List<Ending> {
     ending.week == index + 1 and has_true_odds(@season.plan, ending)
   }
 
+  claim every ending in result { has_true_range(@season.plan, @seed, ending) }
+
   // Somebody wins by the final date: the odds add up to exactly 1.
   claim result.size <= @season.plan.dates.final_week()
   claim result.sum(ending => ending.chance.ways.value()) == factorial(@season.plan.deck.cards)
@@ -54,6 +59,7 @@ pub fn Forecast.endings(self) -> List<Ending> {
 fn Forecast.ending(self, week: Int) -> Ending {
   require 1 <= week <= @season.plan.latest_week()
   claim result.week == week and has_true_odds(@season.plan, result)
+  claim has_true_range(@season.plan, @seed, result)
 
   Season { plan, shuffles } = @season
   fewest_misses = week - 1
@@ -70,6 +76,7 @@ fn Forecast.ending(self, week: Int) -> Ending {
 
   (least_paid, _) = shuffles.consolation_range(fewest_misses)
   (_, most_paid) = shuffles.consolation_range(most_misses)
+  proof range_of_week(plan, @seed, week, fewest_misses, most_misses, least_paid, most_paid)
   Ending {
     week,
     chance: shuffles.chance_of(count),
@@ -150,6 +157,38 @@ pub spec fn has_true_odds(plan: Plan, ending: Ending) -> Bool {
     and ending.chance.out_of.value() == factorial(plan.deck.cards)
 }
 
+pub spec fn has_true_range(plan: Plan, seed: Money, ending: Ending) -> Bool {
+  is_lowest_in(plan, seed, ending.week, ending.worst.proceeds)
+    and is_highest_in(plan, seed, ending.week, ending.best.proceeds)
+}
+
+// No season that ends in this week leaves less than `amount`, and one leaves just that.
+pub spec fn is_lowest_in(plan: Plan, seed: Money, week: Int, amount: Money) -> Bool {
+  not can_fall_short(plan, seed, week, amount) and can_fall_short(plan, seed, week, amount + cent)
+}
+
+pub spec fn is_highest_in(plan: Plan, seed: Money, week: Int, amount: Money) -> Bool {
+  can_reach(plan, seed, week, amount) and not can_reach(plan, seed, week, amount + cent)
+}
+
+// Some shuffle ends the season in this week, with proceeds of less than `amount`.
+pub spec fn can_fall_short(plan: Plan, seed: Money, week: Int, amount: Money) -> Bool {
+  any misses in 0..plan.deck.losing_cards() + 1 {
+    week_after(plan, misses) == week and falling_short(plan, seed, amount, misses) > 0
+  }
+}
+
+// Some shuffle ends it in this week with `amount` or more.
+pub spec fn can_reach(plan: Plan, seed: Money, week: Int, amount: Money) -> Bool {
+  any misses in 0..plan.deck.losing_cards() + 1 {
+    week_after(plan, misses) == week
+      and falling_short(plan, seed, amount, misses) < shuffles_with(plan.deck, misses)
+  }
+}
+
+// The week that the season ends in, after this many misses.
+pub spec fn week_after(plan: Plan, misses: Int) -> Int { min(misses + 1, plan.dates.final_week()) }
+
 // How many shuffles end the season in this week.
 pub spec fn shuffles_ending_in(plan: Plan, week: Int) -> Int {
   range_list(0, plan.deck.losing_cards() + 1).sum(n => ending_in(plan, week, n))
@@ -157,11 +196,7 @@ pub spec fn shuffles_ending_in(plan: Plan, week: Int) -> Int {
 
 // How many of those have just this many misses.
 pub spec fn ending_in(plan: Plan, week: Int, misses: Int) -> Int {
-  if min(misses + 1, plan.dates.final_week()) == week {
-    shuffles_with(plan.deck, misses)
-  } else {
-    0
-  }
+  if week_after(plan, misses) == week { shuffles_with(plan.deck, misses) } else { 0 }
 }
 
 // No more than `percent` of shuffles leave proceeds of less than `amount`.
@@ -177,6 +212,6 @@ pub spec fn shuffles_below(plan: Plan, seed: Money, amount: Money) -> Int {
 // How many of those have just this many misses.
 pub spec fn falling_short(plan: Plan, seed: Money, amount: Money, misses: Int) -> Int {
   opaque
-  week = min(misses + 1, plan.dates.final_week())
+  week = week_after(plan, misses)
   shuffles_over(plan.deck, misses, proceeds_after(plan, seed, week) - amount)
 }

@@ -9,7 +9,7 @@ import ./forecast { Forecast, Season, falling_short, seldom_below, shuffles_belo
 import ./money { Amount, Money, cent, max_amount }
 import ./plan { Plan, Tiers, max_cards }
 import ./shuffles {
-  all_shuffles_over, every_shuffle_is_counted, factorial, hands_over, shuffles_with,
+  all_shuffles_over, every_shuffle_is_counted, factorial, fewer_hands_over, shuffles_with,
 }
 
 part proofs/opening

@@ -52,6 +52,11 @@ pub fn Shuffles.count_over(self, misses: Size, amount: Money) -> Nat {
 
 // The least and the most that this many misses can pay.
 pub fn Shuffles.consolation_range(self, misses: Size) -> (Money, Money) {
+  claim 0 <= result.0 <= result.1
+  claim always_pays(@deck, misses, result.0) and not always_pays(@deck, misses, result.0 + cent)
+  claim never_exceeds(@deck, misses, result.1) and not never_exceeds(@deck, misses, result.1 - cent)
+
+  proof all_shuffles_over(@deck, misses, -cent)
   @hands[misses].range() else panic("there's a hand of every size up to all the losing cards")
 }
 
@@ -126,6 +131,15 @@ pub spec fn shuffles_with(deck: Deck, misses: Int) -> Int {
   choose(deck.losing_cards(), misses) * shuffles_per_hand(deck, misses)
 }
 
+// Every shuffle with this many misses pays at least `amount` in consolation prizes.
+pub spec fn always_pays(deck: Deck, misses: Int, amount: Money) -> Bool {
+  shuffles_over(deck, misses, amount - cent) == shuffles_with(deck, misses)
+}
+
+pub spec fn never_exceeds(deck: Deck, misses: Int, amount: Money) -> Bool {
+  shuffles_over(deck, misses, amount) == 0
+}
+
 // The counts add up to all the orders of the deck, so no chance is lost or made up.
 pub proof fn every_shuffle_is_counted(deck: Deck) {
   claim range_list(0, deck.losing_cards() + 1).sum(n => shuffles_with(deck, n))
@@ -137,6 +151,7 @@ pub proof fn every_shuffle_is_counted(deck: Deck) {
 pub spec fn choose(n: Int, k: Int) -> Int {
   claim if k < 0 or k > n >= 0 { result == 0 }
   claim if k == 0 { result == 1 }
+  claim result >= if 0 <= k <= n { 1 } else { 0 }
 
   if n <= 0 {
     return if k == 0 { 1 } else { 0 }

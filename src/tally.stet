@@ -9,12 +9,18 @@ data Step { total: Money, hands: Nat }
 // There's a step for each total that some hand has.
 pub type Tally { steps: List<Step> }
   claim is_rising(@steps)
+  claim every at in 0..@steps.size { has_hands(@steps, at) }
   claim every step in @steps { step.total >= 0 }
 
 spec fn is_rising(steps: [Step]) -> Bool {
   every j in 0..steps.size {
     every i in 0..j { steps[i].total < steps[j].total }
   }
+}
+
+// Some hand has just this step's total.
+spec fn has_hands(steps: [Step], at: Int) -> Bool {
+  hands_from(steps, at) > hands_from(steps, at + 1)
 }
 
 spec fn hands_from(steps: [Step], at: Int) -> Int {
@@ -71,6 +77,15 @@ fn Tally.count_from(self, at: Int) -> Nat {
 
 // The least and the most that a hand pays, if there are any hands.
 pub fn Tally.range(self) -> (Money, Money)? {
+  claim (result is none) == (@over(-cent) == 0)
+  claim if result is some((least, most)) {
+    0 <= least <= most
+      and @over(least - cent) == @over(-cent)
+      and @over(least) < @over(-cent)
+      and @over(most) == 0
+      and @over(most - cent) > 0
+  }
+
   ((try @steps.first()).total, (try @steps.last()).total)
 }
 
@@ -94,8 +109,11 @@ pub fn Tally.merged(self, others: Tally, prize: Amount) -> Tally {
   var steps = List<Step>(), ours = 0, theirs = 0
   loop {
     invariant is_rising(steps)
+    invariant every at in 0..steps.size { has_hands(steps, at) }
     invariant if steps.last() is some(last) {
-      splits_at(@steps, ours, last.total) and splits_at(others.steps, theirs, last.total - prize)
+      splits_at(@steps, ours, last.total)
+        and splits_at(others.steps, theirs, last.total - prize)
+        and last.hands.value() > hands_from(@steps, ours) + hands_from(others.steps, theirs)
     } else {
       ours == 0 and theirs == 0
     }

@@ -67,17 +67,6 @@ proof fn more_fall_short(plan: Plan, seed: Money, less: Money, more: Money) {
   }
 }
 
-proof fn fewer_hands_over(prizes: [Amount], size: Int, less: Money, more: Money) {
-  require less <= more
-  claim hands_over(prizes, size, more) <= hands_over(prizes, size, less)
-
-  if prizes.last() is some(last) {
-    rest = prizes[..prizes.size - 1]
-    fewer_hands_over(rest, size, less, more)
-    fewer_hands_over(rest, size - 1, less - last, more - last)
-  }
-}
-
 proof fn certain_loss(plan: Plan, seed: Money) {
   require seed > most_takings
   claim not is_affordable(plan, seed)
