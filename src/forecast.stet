@@ -106,17 +106,32 @@ pub fn Forecast.chance_of_loss(self) -> Chance { @chance_below(@seed) }
 
 // The earliest ending whose worst books are the season's worst.
 pub fn Forecast.worst_ending(self) -> Ending {
+  claim is_lowest(@season.plan, @seed, result.worst.proceeds)
+  claim has_true_range(@season.plan, @seed, result)
+
   endings = @endings()
-  endings.min_by(ending => ending.worst.proceeds) else panic("a season has a first week")
+  worst = endings.min_by(ending => ending.worst.proceeds) else panic("a season has a first week")
+  proof lowest_of_all(@season.plan, @seed, endings, worst)
+  worst
 }
 
 pub fn Forecast.best_ending(self) -> Ending {
+  claim is_highest(@season.plan, @seed, result.best.proceeds)
+  claim has_true_range(@season.plan, @seed, result)
+
   endings = @endings()
-  endings.min_by(ending => -ending.best.proceeds) else panic("a season has a first week")
+  best = endings.min_by(ending => -ending.best.proceeds) else panic("a season has a first week")
+  proof highest_of_all(@season.plan, @seed, endings, best)
+  best
 }
 
 // The largest proceeds that no more than `percent` of seasons fall short of.
 pub fn Forecast.percentile(self, percent: Percent) -> Money {
+  claim seldom_below(@season.plan, @seed, result, percent)
+  claim if percent < 100 {
+    not seldom_below(@season.plan, @seed, result + cent, percent)
+  }
+
   @percentile_between(@worst_ending().worst.proceeds, @best_ending().best.proceeds, percent)
 }
 
@@ -155,6 +170,17 @@ pub fn Forecast.average(self) -> Money {
 pub spec fn has_true_odds(plan: Plan, ending: Ending) -> Bool {
   ending.chance.ways.value() == shuffles_ending_in(plan, ending.week)
     and ending.chance.out_of.value() == factorial(plan.deck.cards)
+}
+
+// No shuffle leaves proceeds of less than `amount`, and one leaves just that.
+pub spec fn is_lowest(plan: Plan, seed: Money, amount: Money) -> Bool {
+  shuffles_below(plan, seed, amount) == 0 and shuffles_below(plan, seed, amount + cent) > 0
+}
+
+// No shuffle leaves more than `amount`, and one leaves just that.
+pub spec fn is_highest(plan: Plan, seed: Money, amount: Money) -> Bool {
+  shuffles_below(plan, seed, amount) < factorial(plan.deck.cards)
+    and shuffles_below(plan, seed, amount + cent) == factorial(plan.deck.cards)
 }
 
 pub spec fn has_true_range(plan: Plan, seed: Money, ending: Ending) -> Bool {

@@ -82,3 +82,88 @@ proof fn range_of_week(
     fewer_shuffles_over(plan.deck, fewest, least_paid, least_paid)
   }
 }
+
+spec fn covers_every_week(plan: Plan, seed: Money, endings: [Ending]) -> Bool {
+  endings.size == plan.latest_week() and every index, ending in endings {
+    ending.week == index + 1 and has_true_range(plan, seed, ending)
+  }
+}
+
+proof fn lowest_of_all(plan: Plan, seed: Money, endings: [Ending], worst: Ending) {
+  require covers_every_week(plan, seed, endings), has_true_range(plan, seed, worst)
+  require every ending in endings { worst.worst.proceeds <= ending.worst.proceeds }
+  claim is_lowest(plan, seed, worst.worst.proceeds)
+
+  lowest = worst.worst.proceeds
+  prove every n in 0..plan.deck.losing_cards() + 1 {
+    falling_short(plan, seed, lowest, n) == 0
+  } by {
+    falls_short_of_more(plan, seed, lowest, endings[week_after(plan, n) - 1].worst.proceeds, n)
+  }
+
+  one_shuffle_counts(plan, seed, worst.week, lowest + cent)
+}
+
+proof fn highest_of_all(plan: Plan, seed: Money, endings: [Ending], best: Ending) {
+  require covers_every_week(plan, seed, endings), has_true_range(plan, seed, best)
+  require every ending in endings { ending.best.proceeds <= best.best.proceeds }
+  claim is_highest(plan, seed, best.best.proceeds)
+
+  highest = best.best.proceeds
+  prove every n in 0..plan.deck.losing_cards() + 1 {
+    falling_short(plan, seed, highest + cent, n) == shuffles_with(plan.deck, n)
+  } by {
+    falls_short_of_more(
+      plan,
+      seed,
+      endings[week_after(plan, n) - 1].best.proceeds + cent,
+      highest + cent,
+      n,
+    )
+  }
+
+  one_shuffle_counts(plan, seed, best.week, highest)
+  every_shuffle_is_counted(plan.deck)
+}
+
+// What can happen in one week shows in the whole season's count.
+proof fn one_shuffle_counts(plan: Plan, seed: Money, week: Int, amount: Money) {
+  claim if can_fall_short(plan, seed, week, amount) { shuffles_below(plan, seed, amount) > 0 }
+  claim if can_reach(plan, seed, week, amount) {
+    shuffles_below(plan, seed, amount) < factorial(plan.deck.cards)
+  }
+
+  counts_so_far(plan, seed, amount, plan.deck.losing_cards() + 1)
+  every_shuffle_is_counted(plan.deck)
+}
+
+proof fn counts_so_far(plan: Plan, seed: Money, amount: Money, end: Int) {
+  require end >= 0
+
+  spec short = range_list(0, end).sum(n => falling_short(plan, seed, amount, n))
+  spec all = range_list(0, end).sum(n => shuffles_with(plan.deck, n))
+  claim 0 <= short <= all
+  claim every n in 0..end {
+    if falling_short(plan, seed, amount, n) > 0 { short > 0 }
+  }
+
+  claim every n in 0..end {
+    if falling_short(plan, seed, amount, n) < shuffles_with(plan.deck, n) { short < all }
+  }
+
+  if end > 0 {
+    counts_so_far(plan, seed, amount, end - 1)
+    falls_short_of_more(plan, seed, amount, amount, end - 1)
+  }
+}
+
+pub proof fn falls_short_of_more(plan: Plan, seed: Money, less: Money, more: Money, misses: Int) {
+  require less <= more
+  claim 0
+    <= falling_short(plan, seed, less, misses)
+    <= falling_short(plan, seed, more, misses)
+    <= shuffles_with(plan.deck, misses)
+
+  proceeds = proceeds_after(plan, seed, week_after(plan, misses))
+  fewer_shuffles_over(plan.deck, misses, proceeds - more, proceeds - less)
+}

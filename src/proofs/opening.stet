@@ -62,8 +62,7 @@ proof fn more_fall_short(plan: Plan, seed: Money, less: Money, more: Money) {
   prove every n in 0..plan.deck.losing_cards() + 1 {
     falling_short(plan, seed, less, n) <= falling_short(plan, seed, more, n)
   } by {
-    proceeds = proceeds_after(plan, seed, min(n + 1, plan.dates.final_week()))
-    fewer_hands_over(plan.deck.prizes(), n, proceeds - more, proceeds - less)
+    falls_short_of_more(plan, seed, less, more, n)
   }
 }
 

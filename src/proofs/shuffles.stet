@@ -20,7 +20,7 @@ proof fn all_hands_over(prizes: [Amount], size: Int, amount: Money) {
   }
 }
 
-pub proof fn fewer_hands_over(prizes: [Amount], size: Int, less: Money, more: Money) {
+proof fn fewer_hands_over(prizes: [Amount], size: Int, less: Money, more: Money) {
   require less <= more
   claim hands_over(prizes, size, more) <= hands_over(prizes, size, less)
 
