@@ -8,7 +8,7 @@ import ./money { Amount, Money, cent }
 import ./plan { Deck }
 import ./tally { AnyAmount, Tally }
 
-part proofs/shuffles
+part proofs/shuffles, proofs/turning
 
 // Both lists are indexed by the number of misses.
 pub type Shuffles {
@@ -129,6 +129,31 @@ pub spec fn shuffles_over(deck: Deck, misses: Int, amount: Money) -> Int {
 
 pub spec fn shuffles_with(deck: Deck, misses: Int) -> Int {
   choose(deck.losing_cards(), misses) * shuffles_per_hand(deck, misses)
+}
+
+// The game itself, with no formula for hands. `left` has the prizes of the losing cards that are
+// still face down. This counts the orders of the cards that are left in which just `misses` more
+// are turned before a jackpot card, and pay more than `amount`.
+pub spec fn turn_cards(left: [Amount], jackpot_cards: Int, misses: Int, amount: Money) -> Int {
+  decreases misses
+
+  // Any jackpot card comes next, and the cards behind it may lie in any order.
+  if misses <= 0 {
+    return if amount < 0 { jackpot_cards * factorial(left.size + jackpot_cards - 1) } else { 0 }
+  }
+
+  // Any losing card comes next. It pays its prize, and is removed for good.
+  range_list(0, left.size)
+    .sum(at => turn_cards(left.without(at), jackpot_cards, misses - 1, amount - left[at]))
+}
+
+// The formula counts just what turning the cards one at a time would.
+pub proof fn formula_is_the_game(deck: Deck, misses: Int, amount: Money) {
+  require misses >= 0
+  claim shuffles_over(deck, misses, amount)
+    == turn_cards(deck.prizes(), deck.jackpot_cards, misses, amount)
+
+  turns_by_hands(deck.prizes(), deck.jackpot_cards, misses, amount)
 }
 
 // Every shuffle with this many misses pays at least `amount` in consolation prizes.
