@@ -1,6 +1,6 @@
 // Follows the money from week to week. Consolation prizes come out of the charity's share, so the
 // jackpot and the takings of a week are the same on every course that reaches it.
-import ./money { Amount, Money, share }
+import ./money { Amount, Money, Percent, share }
 import ./plan { Plan, Tier, Tiers }
 
 // The season's totals so far. The jackpot counts as a prize, since it's always won in the end.
@@ -61,6 +61,12 @@ pub fn tier_for(tiers: Tiers, jackpot: Money) -> Tier {
   require jackpot >= 0
   claim result == tier_at(tiers, jackpot)
 
+  // It's the row for the largest listed size that the jackpot has reached.
+  claim tiers.has(result) and result.from_jackpot <= jackpot
+  claim every tier in tiers {
+    tier.from_jackpot <= result.from_jackpot or tier.from_jackpot > jackpot
+  }
+
   tiers[tiers.find_last_where(tier => tier.from_jackpot <= jackpot) else never]
 }
 
@@ -90,10 +96,26 @@ pub spec fn kept_from(plan: Plan, takings: Amount) -> Money {
     - plan.expenses.weekly
 }
 
+// What `percent` of each week's takings comes to over these weeks.
+pub spec fn shares_after(plan: Plan, seed: Money, weeks: Int, percent: Percent) -> Money {
+  if weeks <= 0 { return 0 }
+  takings = tier_at(plan.takings, jackpot_after(plan, seed, weeks - 1)).weekly
+  shares_after(plan, seed, weeks - 1, percent) + share(takings, percent)
+}
+
+// Every line is what the plan says for a course of this many weeks, whatever consolation it paid.
+pub spec fn are_books_after(books: Books, plan: Plan, seed: Money, weeks: Int) -> Bool {
+  fees = shares_after(plan, seed, weeks, plan.shares.fee_percent)
+  books.seed == seed
+    and books.takings == shares_after(plan, seed, weeks, 100)
+    and books.jackpot == jackpot_after(plan, seed, weeks)
+    and books.raffle_prizes == shares_after(plan, seed, weeks, plan.shares.raffle_winner_percent)
+    and books.expenses == plan.expenses.setup + plan.expenses.weekly * weeks + fees
+    and books.proceeds == proceeds_after(plan, seed, weeks) - books.consolation_prizes
+}
+
 pub spec fn follows_plan(weeks: [Books], plan: Plan, seed: Money) -> Bool {
   every week in 0..weeks.size {
-    weeks[week].seed == seed
-      and weeks[week].jackpot == jackpot_after(plan, seed, week)
-      and weeks[week].proceeds == proceeds_after(plan, seed, week)
+    are_books_after(weeks[week], plan, seed, week) and weeks[week].consolation_prizes == 0
   }
 }

@@ -1,6 +1,6 @@
 // Puts the books and the shuffles together, to say how a season may end and how likely that is.
 import big { Integer, Nat }
-import ./books { Books, follows_plan, proceeds_after, weekly_books }
+import ./books { Books, are_books_after, follows_plan, proceeds_after, weekly_books }
 import ./chance { Chance }
 import ./money { Money, Percent, cent, whole }
 import ./plan { Plan }
@@ -45,7 +45,9 @@ pub fn Forecast.endings(self) -> List<Ending> {
     ending.week == index + 1 and has_true_odds(@season.plan, ending)
   }
 
-  claim every ending in result { has_true_range(@season.plan, @seed, ending) }
+  claim every ending in result {
+    has_true_range(@season.plan, @seed, ending) and has_true_books(@season.plan, @seed, ending)
+  }
 
   // Somebody wins by the final date: the odds add up to exactly 1.
   claim result.size <= @season.plan.dates.final_week()
@@ -59,7 +61,7 @@ pub fn Forecast.endings(self) -> List<Ending> {
 fn Forecast.ending(self, week: Int) -> Ending {
   require 1 <= week <= @season.plan.latest_week()
   claim result.week == week and has_true_odds(@season.plan, result)
-  claim has_true_range(@season.plan, @seed, result)
+  claim has_true_range(@season.plan, @seed, result) and has_true_books(@season.plan, @seed, result)
 
   Season { plan, shuffles } = @season
   fewest_misses = week - 1
@@ -107,7 +109,7 @@ pub fn Forecast.chance_of_loss(self) -> Chance { @chance_below(@seed) }
 // The earliest ending whose worst books are the season's worst.
 pub fn Forecast.worst_ending(self) -> Ending {
   claim is_lowest(@season.plan, @seed, result.worst.proceeds)
-  claim has_true_range(@season.plan, @seed, result)
+  claim has_true_range(@season.plan, @seed, result) and has_true_books(@season.plan, @seed, result)
 
   endings = @endings()
   worst = endings.min_by(ending => ending.worst.proceeds) else panic("a season has a first week")
@@ -117,7 +119,7 @@ pub fn Forecast.worst_ending(self) -> Ending {
 
 pub fn Forecast.best_ending(self) -> Ending {
   claim is_highest(@season.plan, @seed, result.best.proceeds)
-  claim has_true_range(@season.plan, @seed, result)
+  claim has_true_range(@season.plan, @seed, result) and has_true_books(@season.plan, @seed, result)
 
   endings = @endings()
   best = endings.min_by(ending => -ending.best.proceeds) else panic("a season has a first week")
@@ -181,6 +183,11 @@ pub spec fn is_lowest(plan: Plan, seed: Money, amount: Money) -> Bool {
 pub spec fn is_highest(plan: Plan, seed: Money, amount: Money) -> Bool {
   shuffles_below(plan, seed, amount) < factorial(plan.deck.cards)
     and shuffles_below(plan, seed, amount + cent) == factorial(plan.deck.cards)
+}
+
+pub spec fn has_true_books(plan: Plan, seed: Money, ending: Ending) -> Bool {
+  are_books_after(ending.worst, plan, seed, ending.week)
+    and are_books_after(ending.best, plan, seed, ending.week)
 }
 
 pub spec fn has_true_range(plan: Plan, seed: Money, ending: Ending) -> Bool {
