@@ -1,4 +1,4 @@
-import ./model { Game, how_often, seasons }
+import ./games { SmallGame, plan_for }
 
 // Four cards over four weeks, where the charity keeps half of the takings.
 fn season_with(takings: Str, limit: Str) -> Season {
@@ -39,14 +39,15 @@ test "nothing is affordable if the expenses alone make a loss too likely" {
 }
 
 // The model plays the whole season again for every seed, so its deck has at most five cards.
-type SmallGame = Game where it.jackpot_cards + it.blanks + it.prizes.size <= 5
+type TinyGame = SmallGame where it.game().cards() <= 5
 
-test "both searches agree with trying every cent in the model" (game: SmallGame) {
+test "both searches agree with trying every cent in the model" (tiny: TinyGame) {
+  game = tiny.game()
   var affordable: Money? = none, too_risky: Money? = none, too_risky_below: Money? = none
 
   // Five weeks take at most 200 cents, so any larger seed is lost for certain.
   for seed in 0..=200 {
-    if how_often(game.courses(seed), course => course.is_loss()) * 100 <= game.limit * seasons {
+    if game.is_affordable(seed) {
       affordable = Money.units(seed)
       too_risky_below = too_risky
     } else {
@@ -54,7 +55,7 @@ test "both searches agree with trying every cent in the model" (game: SmallGame)
     }
   }
 
-  season = Season(game.plan())
+  season = Season(plan_for(game))
   expect largest_affordable(season) == affordable
   if affordable is some(largest) {
     expect largest_unaffordable(season, largest) == too_risky_below

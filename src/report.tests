@@ -1,5 +1,5 @@
 import time
-import ./model { Game }
+import ./games { SmallGame, plan_for }
 import ./plan { Dates, Deck, Expenses, Tier }
 
 const example: [u8] = embed "../examples/queen-of-hearts.json"
@@ -41,7 +41,7 @@ test "a final date that the deck never lasts until changes nothing" {
   expect text.lines().last()?.starts_with("54    2028-02-11   1.85%     1/54") == true
 }
 
-test "the suggested jackpot is never reported as over the limit" (game: Game) {
-  text = write(game.plan())
+test "the suggested jackpot is never reported as over the limit" (small: SmallGame) {
+  text = write(plan_for(small.game()))
   expect text.contains("OVER your limit") == text.contains("JACKPOT: NONE")
 }

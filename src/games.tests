@@ -1,0 +1,102 @@
+// The games that tests draw, and the plans that give them to the program.
+import time
+import ./model { Game, Pile, million }
+import ./plan { Plan }
+
+pub type Cents = Int where 0 <= it <= 12
+pub type Takings = Int where 0 <= it <= 40
+pub type Few = Int where 0 <= it <= 2
+pub type OneOrTwo = Int where 1 <= it <= 2
+pub type OneToFour = Int where 1 <= it <= 4
+pub type Week = Int where 1 <= it <= 8
+pub type Share = Int where 0 <= it <= 100
+pub type Limit = Int where 0 <= it <= 99
+pub type Decimals = Int where 1 <= it <= 9999
+pub type Prizes = List<(OneToFour?, Cents)> where it.size <= 4
+pub type LaterTiers = List<(Cents, Takings)> where it.size <= 4
+
+// Amounts are a few cents, so that ties, rounding and the edges of tiers come up often.
+pub data SmallGame {
+  jackpot_cards: OneOrTwo,
+  blanks: Few,
+  prizes: Prizes,  // Each kind's cards, which is often just one, and its prize.
+  final_week: Week,
+  cuts: [(Share, Decimals?); 3],  // Where 100% is cut into the three shares and the charity's.
+  setup: Cents,
+  weekly: Few,
+  first_takings: Takings,
+  later_tiers: LaterTiers,  // Each row's gap from the one before, and its takings.
+  limit: (Limit, Decimals?),
+}
+
+pub fn SmallGame.game(self) -> Game {
+  cuts = @cuts.map(((percent, decimals)) => millionths(percent, decimals)).sorted()
+  Game {
+    jackpot_cards: @jackpot_cards,
+    blanks: @blanks,
+    consolation: @prizes.map(((cards, prize)) => Pile { cards: cards else 1, prize }),
+    final_week: @final_week,
+    to_jackpot: cuts[1] - cuts[0],
+    to_winner: cuts[2] - cuts[1],
+    fee: cuts[0],
+    setup: @setup,
+    weekly: @weekly,
+    tiers: tiers(@first_takings, @later_tiers.map(((gap, takings)) => (Int(gap), Int(takings)))),
+    limit: millionths(@limit.0, @limit.1),
+  }
+}
+
+fn millionths(percent: Int, decimals: Decimals?) -> Int {
+  min(percent * 10_000 + (decimals else 0), million)
+}
+
+fn tiers(first_takings: Int, later: [(Int, Int)]) -> List<(Int, Int)> {
+  var rows: List<(Int, Int)> = [(0, first_takings)], from = 0
+  for (gap, takings) in later {
+    from += gap + 1
+    rows.push((from, takings))
+  }
+
+  rows
+}
+
+// The seasons begin before a leap day.
+pub fn date_of(week: Int) -> time.Date {
+  time.Date { year: 2028, month: 2, day: 1 }.plus_days(7 * (week - 1))
+    else panic("it's a few years on")
+}
+
+// The game as a treasurer would write it, and the program would read it.
+pub fn plan_for(game: Game, opening_jackpot: Int? = none) -> Plan {
+  kinds =
+    game.consolation.map(pile => "\{\"cards\": {pile.cards}, \"prize\": {amount(pile.prize)}}")
+  rows = game.tiers.map(
+    ((from, weekly)) => "\{\"from_jackpot\": {amount(from)}, \"weekly\": {amount(weekly)}}"
+  )
+  opening = if opening_jackpot is some(seed) { "\"opening_jackpot\": {amount(seed)}," } else { "" }
+  Plan.parse("""
+    \{
+      "deck": \{
+        "cards": {game.cards()},
+        "jackpot_cards": {game.jackpot_cards},
+        "consolation": [{kinds.join(", ")}]
+      },
+      "dates": \{ "first": "{date_of(1)}", "final": "{date_of(game.final_week)}" },
+      "shares": \{
+        "jackpot_percent": {percentage(game.to_jackpot)},
+        "raffle_winner_percent": {percentage(game.to_winner)},
+        "fee_percent": {percentage(game.fee)}
+      },
+      "expenses": \{ "setup": {amount(game.setup)}, "weekly": {amount(game.weekly)} },
+      "takings": [{rows.join(", ")}],
+      {opening}
+      "loss_limit_percent": {percentage(game.limit)}
+    }
+    """)
+}
+
+fn amount(cents: Int) -> Text { "{cents / 100}.{(cents % 100).zero_pad(2)}" }
+
+pub fn percentage(millionths: Int) -> Text {
+  "{millionths / 10_000}.{(millionths % 10_000).zero_pad(4)}".without_trailing_zeros()
+}
