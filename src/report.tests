@@ -1,6 +1,7 @@
 import time
-import ./games { SmallGame, plan_for }
+import ./games { SmallGame, Takings, plan_for }
 import ./plan { Dates, Deck, Expenses, Tier }
+import ./printed { expect_true_report }
 
 const example: [u8] = embed "../examples/queen-of-hearts.json"
 
@@ -44,4 +45,13 @@ test "a final date that the deck never lasts until changes nothing" {
 test "the suggested jackpot is never reported as over the limit" (small: SmallGame) {
   text = write(plan_for(small.game()))
   expect text.contains("OVER your limit") == text.contains("JACKPOT: NONE")
+}
+
+test "every printed figure is the model's, and the printed books add up" (
+  small: SmallGame,
+  chosen: Takings?,
+) {
+  game = small.game()
+  seed = chosen.map(cents => Int(cents))
+  expect_true_report(write(plan_for(game, seed)), game, seed)
 }

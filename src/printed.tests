@@ -1,0 +1,185 @@
+// Reads a printed report back, as a treasurer would, and checks its figures against the model.
+import big { Nat }
+import ./games { date_of, percentage }
+import ./model { Course, Courses, Game, how_often, nat }
+
+// `opening_jackpot` is the one that the plan gave, if any.
+pub fn expect_true_report(report: Str, game: Game, opening_jackpot: Int?) {
+  [heading, suggestion, proceeds, loss, books, weeks] =
+    report.split_text("\n\n").list() else panic("a report has six paragraphs")
+  expect_heading(heading, game)
+  suggested = expect_suggestion(suggestion, game)
+
+  seed = if opening_jackpot is some(chosen) { chosen } else { suggested else 0 }
+  courses = game.courses(seed)
+  expect_proceeds(proceeds, game, courses, seed)
+  expect_loss(loss, game, courses)
+  expect_books(books, courses, seed)
+  expect_weeks(weeks, game, courses, seed)
+}
+
+fn expect_heading(text: Str, game: Game) {
+  expect after(text, "A deck of")[0] == "{game.cards()},"
+  expect after(text, "with")[0] == "{game.jackpot_cards}"
+  expect after(text, "and")[0] == "{game.consolation.sum(pile => pile.cards)}"
+  expect text.contains("The first draw is on {date_of(1)}.")
+  expect text.contains("On {date_of(game.final_week)} (week {game.final_week}),")
+}
+
+// Returns the suggested jackpot. Seeds that the report doesn't name are left to the proof.
+fn expect_suggestion(text: Str, game: Game) -> Int? {
+  expect text.contains(" {percentage(game.limit)}%.\n")
+  figure = after(text, "OPENING JACKPOT:")[0]
+  if figure == "NONE" {
+    expect not expect_risk(after(text, "Starting from $0.00, it is"), game, game.courses(0))
+    return none
+  }
+
+  seed = cents(figure)
+  expect expect_risk(after(text, "With this jackpot, the chance is"), game, game.courses(seed))
+  expect not game.is_affordable(seed + 1)
+  if text.contains("Take care") {
+    safe = after(text, "Anything from")
+    risky = after(text, "but at")
+    expect cents(risky[0]) + 1 == cents(safe[0]) <= cents(safe[2]) == seed
+    expect game.is_affordable(cents(safe[0]))
+    expect not expect_risk(risky[4..], game, game.courses(cents(risky[0])))
+  } else {
+    expect game.is_affordable(0)
+    expect text.ends_with(if seed == 0 { "has to start empty." } else { "within the limit too." })
+  }
+
+  seed
+}
+
+fn expect_proceeds(text: Str, game: Game, courses: Courses, seed: Int) {
+  expect cents(after(text, "OPENING JACKPOT OF")[0]) == seed
+
+  all = courses.keys().map(course => course.proceeds(seed))
+  expect proceeds_at(text, "Lowest possible", seed) == all.min()
+  expect proceeds_at(text, "Highest possible", seed) == all.max()
+  expect game.is_average(courses, seed, proceeds_at(text, "Average", seed))
+  for (label, short) in [
+    ("9 seasons in 10 reach", 100_000),
+    ("Half of seasons reach", 500_000),
+    ("1 season in 10 reaches", 900_000),
+  ] {
+    expect game.is_percentile(courses, seed, proceeds_at(text, label, seed), short)
+  }
+}
+
+fn proceeds_at(text: Str, label: Str, seed: Int) -> Int {
+  row = after(text, label)
+  expect cents(row[1]) == cents(row[0]) - seed
+  cents(row[0])
+}
+
+fn expect_loss(text: Str, game: Game, courses: Courses) {
+  is_within = expect_risk(after(text, "overall loss is"), game, courses)
+  verdict = if is_within { "within" } else { "OVER" }
+  expect text.ends_with("That is {verdict} your limit of {percentage(game.limit)}%.")
+}
+
+fn expect_books(text: Str, courses: Courses, seed: Int) {
+  // If several weeks tie, the earliest is shown.
+  expect text.lines()[1].trim().starts_with("Worst course")
+  expect course_in(text, 0, seed)
+    == courses.keys().min_by(course => (course.proceeds(seed), course.week))
+  expect course_in(text, 1, seed)
+    == courses.keys().min_by(course => (-course.proceeds(seed), course.week))
+}
+
+// Adds up one column of the books, and returns the course that it describes.
+fn course_in(text: Str, column: Int, seed: Int) -> Course {
+  (money_in, some(money_out)) =
+    after_text(text, "In:").cut_text("Out:") else panic("the books have two sides")
+  expect column_total(money_in, column) == column_total(money_out, column)
+  expect cents(after(money_in, "seed money")[column]) == seed
+
+  course = Course {
+    week: after(text, "Ends in week")[column].to_int() else panic("a week is a number"),
+    takings: cents(after(money_in, "takings")[column]),
+    jackpot: cents(after(money_out, "jackpot")[column]),
+    raffle_prizes: cents(after(money_out, "raffle winners' prizes")[column]),
+    consolation_prizes: cents(after(money_out, "consolation prizes")[column]),
+    expenses: cents(after(money_out, "expenses")[column]),
+  }
+
+  expect cents(after(money_out, "proceeds")[column]) == course.proceeds(seed)
+  course
+}
+
+fn column_total(lines: Str, column: Int) -> Int {
+  lines.lines().sum(line => cents(line.words().list().last_items(2)[column]))
+}
+
+fn expect_weeks(text: Str, game: Game, courses: Courses, seed: Int) {
+  rows = text.lines()[2..].map(line => line.words().list())
+  expect rows.size == Set.of(courses.keys().map(course => course.week)).size
+  for index, row in rows {
+    [number, date, percent, fraction, jackpot, least, most] =
+      row else panic("a week has seven figures")
+    week = index + 1
+    expect number == "{week}" and date == "{date_of(week)}"
+    expect_chance(percent, fraction, game, how_often(courses, course => course.week == week))
+
+    ended = courses.keys().filter(course => course.week == week)
+    expect ended.all(course => course.jackpot == cents(jackpot))
+    expect cents(least) == ended.map(course => course.proceeds(seed)).min()
+    expect cents(most) == ended.map(course => course.proceeds(seed)).max()
+  }
+}
+
+// Checks words such as "25.00% (exactly 1/4).", and returns whether that risk is within the limit.
+fn expect_risk(words: [Str], game: Game, courses: Courses) -> Bool {
+  losses = how_often(courses, course => course.is_loss())
+  expect_chance(words[0], words[2].trim_suffix(")."), game, losses)
+  game.is_at_most(losses, game.limit)
+}
+
+fn expect_chance(percent: Str, fraction: Str, game: Game, count: Nat) {
+  (above, below) = fraction.cut('/')
+  ways = Nat.parse_decimal(above) else panic("a numerator is a number")
+  out_of = Nat.parse_decimal(below else "1") else panic("a denominator is a number")
+  expect ways.mul(game.shuffles()) == out_of.mul(count)
+  expect ways.gcd(out_of) == nat(1)
+
+  // Half a hundredth of a percent is 50 millionths, and a half is rounded up.
+  expect match percent {
+    "0%" => count.is_zero()
+    "100%" => count == game.shuffles()
+    "<0.01%" => not count.is_zero() and is_below(ways, out_of, 50)
+    ">99.99%" => count != game.shuffles() and not is_below(ways, out_of, 999_950)
+    else => {
+      millionths = 100 * hundredths(percent.trim_suffix("%"))
+      not is_below(ways, out_of, millionths - 50) and is_below(ways, out_of, millionths + 50)
+    }
+  }
+}
+
+fn is_below(ways: Nat, out_of: Nat, millionths: Int) -> Bool {
+  ways.mul(nat(model.million)).compare(out_of.mul(nat(millionths))) < 0
+}
+
+// The words that follow `label` on its line.
+fn after(text: Str, label: Str) -> List<Str> {
+  from text
+
+  after_text(text, label).cut('\n').0.words().list()
+}
+
+fn after_text(text: Str, label: Str) -> Str {
+  from text
+
+  text.cut_text(label).1 else panic("the report has no \"{label}\"")
+}
+
+fn cents(dollars: Str) -> Int {
+  if dollars.strip_prefix("-") is some(owed) { return -cents(owed) }
+  hundredths((dollars.strip_prefix("$") else panic("{dollars} isn't in dollars")).replace(",", ""))
+}
+
+fn hundredths(number: Str) -> Int {
+  expect number.cut('.').1?.size == 2
+  number.replace(".", "").parse_digits(10) else panic("{number} isn't a number")
+}
