@@ -46,6 +46,50 @@ pub fn SmallGame.game(self) -> Game {
   }
 }
 
+pub type FullDeck = Int where 52 <= it <= 54
+pub type Prize = Int where 1_00 <= it <= 500_00
+pub type Kinds = List<(OneToFour, Prize)> where 1 <= it.size <= 3
+pub type ClubWeek = Int where 1 <= it <= 60
+pub type JackpotShare = Int where 200_000 <= it <= 600_000
+pub type MinorShare = Int where 0 <= it <= 125_000
+pub type Cost = Int where 0 <= it <= 100_00
+pub type ClubSum = Int where 200_00 <= it <= 5000_00
+pub type ClubTiers = List<(ClubSum, ClubSum)> where it.size <= 5
+pub type ClubLimit = Int where 0 <= it <= 500_000
+
+// A season of the size that a club would run, with amounts in cents and shares in millionths.
+pub data ClubGame {
+  cards: FullDeck,
+  jackpot_cards: OneToFour,
+  kinds: Kinds,
+  final_week: ClubWeek,
+  to_jackpot: JackpotShare,
+  to_winner: MinorShare,
+  fee: MinorShare,
+  setup: Prize,
+  weekly: Cost,
+  first_takings: ClubSum,
+  later_tiers: ClubTiers,
+  limit: ClubLimit,
+}
+
+pub fn ClubGame.game(self) -> Game {
+  consolation = @kinds.map(((cards, prize)) => Pile { cards, prize })
+  Game {
+    jackpot_cards: @jackpot_cards,
+    blanks: @cards - @jackpot_cards - consolation.sum(pile => pile.cards),
+    consolation,
+    final_week: @final_week,
+    to_jackpot: @to_jackpot,
+    to_winner: @to_winner,
+    fee: @fee,
+    setup: @setup,
+    weekly: @weekly,
+    tiers: tiers(@first_takings, @later_tiers.map(((gap, takings)) => (Int(gap), Int(takings)))),
+    limit: @limit,
+  }
+}
+
 fn millionths(percent: Int, decimals: Decimals?) -> Int {
   min(percent * 10_000 + (decimals else 0), million)
 }

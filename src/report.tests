@@ -1,5 +1,6 @@
 import time
-import ./games { SmallGame, Takings, plan_for }
+import ./games { ClubGame, ClubSum, SmallGame, Takings, plan_for }
+import ./model { Game, Pile }
 import ./plan { Dates, Deck, Expenses, Tier }
 import ./printed { expect_true_report }
 
@@ -54,4 +55,50 @@ test "every printed figure is the model's, and the printed books add up" (
   game = small.game()
   seed = chosen.map(cents => Int(cents))
   expect_true_report(write(plan_for(game, seed)), game, seed)
+}
+
+test "a full deck's report is the model's too, with a club's amounts" (
+  club: ClubGame,
+  chosen: ClubSum?,
+) {
+  game = club.game()
+  seed = chosen.map(cents => Int(cents))
+  expect_true_report(write(plan_for(game, seed)), game, seed)
+}
+
+const example_game = Game {
+  jackpot_cards: 1,
+  blanks: 44,
+  consolation: [
+    Pile { cards: 2, prize: 250_00 },
+    Pile { cards: 3, prize: 100_00 },
+    Pile { cards: 4, prize: 50_00 },
+  ],
+  final_week: 16,
+  to_jackpot: 400_000,
+  to_winner: 100_000,
+  fee: 25_000,
+  setup: 350_00,
+  weekly: 60_00,
+  tiers: [
+    (0, 600_00),
+    (1000_00, 900_00),
+    (2500_00, 1600_00),
+    (5000_00, 3000_00),
+    (10000_00, 4500_00),
+  ],
+  limit: 50_000,
+}
+
+test "the example's figures are the model's" {
+  plan = plan_for(example_game, 500_00)
+  expect plan == Plan { ..Plan.parse(example), dates: plan.dates }
+  expect_true_report(write(plan), example_game, 500_00)
+}
+
+test "a full deck's warning about a smaller jackpot is the model's" {
+  game = Game { ..example_game, tiers: [(0, 100_00), (2000_00, 4000_00)] }
+  text = write(plan_for(game))
+  expect text.contains("Take care")
+  expect_true_report(text, game, none)
 }
