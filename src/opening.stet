@@ -24,6 +24,18 @@ pub spec fn can_repay(plan: Plan, seed: Money, amount: Money) -> Bool {
   seldom_below(plan, seed, amount, plan.loss_limit_percent)
 }
 
+pub spec fn is_largest_affordable(plan: Plan, largest: Money) -> Bool {
+  largest >= 0 and is_affordable(plan, largest) and every seed: Money {
+    if seed > largest { not is_affordable(plan, seed) }
+  }
+}
+
+pub spec fn none_is_affordable(plan: Plan) -> Bool {
+  every seed: Money {
+    if seed >= 0 { not is_affordable(plan, seed) }
+  }
+}
+
 pub fn largest_affordable(season: Season) -> Money? {
   claim if result is some(largest) { largest >= 0 and is_affordable(season.plan, largest) }
   claim every seed: Money {

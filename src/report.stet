@@ -4,10 +4,18 @@ import ./books { Books }
 import ./chance { Chance }
 import ./forecast { Forecast, Season }
 import ./money { Money, cent, dollars }
-import ./opening { largest_affordable, largest_unaffordable }
+import ./opening {
+  is_affordable, is_largest_affordable, largest_affordable, largest_unaffordable,
+  none_is_affordable,
+}
 import ./plan { Plan }
 
 pub fn write(plan: Plan) -> Text {
+  claim before suggestion(season, _) { season.plan == plan }
+  claim before proceeds(forecast) { is_for(forecast, plan) }
+  claim before extremes(forecast) { is_for(forecast, plan) }
+  claim before ending_weeks(forecast) { is_for(forecast, plan) }
+
   season = Season(plan)
   suggested = largest_affordable(season)
   forecast = season.forecast(seed_to_report(plan, suggested))
@@ -19,6 +27,17 @@ pub fn write(plan: Plan) -> Text {
     ending_weeks(forecast),
   ]
   sections.join("\n")
+}
+
+// The forecast is for the plan's opening jackpot, or else the suggested one, or else an empty one.
+spec fn is_for(forecast: Forecast, plan: Plan) -> Bool {
+  forecast.season.plan == plan
+    and if plan.opening_jackpot is some(chosen) {
+      forecast.seed == chosen
+    } else {
+      is_largest_affordable(plan, forecast.seed)
+        or (none_is_affordable(plan) and forecast.seed == 0)
+    }
 }
 
 fn seed_to_report(plan: Plan, suggested: Money?) -> Money {
@@ -39,6 +58,18 @@ fn heading(plan: Plan) -> Text {
 }
 
 fn suggestion(season: Season, suggested: Money?) -> Text {
+  proved require if suggested is some(largest) {
+    is_largest_affordable(season.plan, largest)
+  } else {
+    none_is_affordable(season.plan)
+  }
+
+  claim if suggested is some(largest) {
+    result.starts_with("LARGEST AFFORDABLE OPENING JACKPOT: {dollars(largest)}\n")
+  } else {
+    result.starts_with("LARGEST AFFORDABLE OPENING JACKPOT: NONE\n")
+  }
+
   title = "LARGEST AFFORDABLE OPENING JACKPOT"
   seed = suggested else return """
     {title}: NONE
@@ -56,6 +87,11 @@ fn suggestion(season: Season, suggested: Money?) -> Text {
 }
 
 fn smaller_seeds(season: Season, suggested: Money) -> Text {
+  proved require suggested >= 0, is_affordable(season.plan, suggested)
+  claim result.starts_with("Take care") == any seed: Money {
+    0 <= seed < suggested and not is_affordable(season.plan, seed)
+  }
+
   if suggested == 0 { return "The jackpot has to start empty." }
   risky = largest_unaffordable(season, suggested)
     else return "Every smaller opening jackpot is within the limit too."
@@ -80,16 +116,20 @@ fn proceeds(forecast: Forecast) -> Text {
     rows.push([label, dollars(amount), dollars(amount - forecast.seed)])
   }
 
-  plan = forecast.season.plan
-  loss = forecast.chance_of_loss()
-  verdict = if loss.is_within(plan.loss_limit_percent) { "within" } else { "OVER" }
   """
     PROCEEDS, WITH AN OPENING JACKPOT OF {dollars(forecast.seed)}
     {columns(rows)}
-    The chance of an overall loss is {exactly(loss)}.
-    That is {verdict} your limit of {limit(plan)}.
+    The chance of an overall loss is {exactly(forecast.chance_of_loss())}.
+    That is {verdict(forecast)} your limit of {limit(forecast.season.plan)}.
 
     """
+}
+
+fn verdict(forecast: Forecast) -> Str {
+  claim result == if is_affordable(forecast.season.plan, forecast.seed) { "within" } else { "OVER" }
+
+  is_within = forecast.chance_of_loss().is_within(forecast.season.plan.loss_limit_percent)
+  if is_within { "within" } else { "OVER" }
 }
 
 // The books of the worst course and the best, side by side, for the treasurer to check by hand.
