@@ -130,9 +130,7 @@ pub fn Forecast.best_ending(self) -> Ending {
 // The largest proceeds that no more than `percent` of seasons fall short of.
 pub fn Forecast.percentile(self, percent: Percent) -> Money {
   claim seldom_below(@season.plan, @seed, result, percent)
-  claim if percent < 100 {
-    not seldom_below(@season.plan, @seed, result + cent, percent)
-  }
+  claim if percent < 100 { is_percentile(@season.plan, @seed, result, percent) }
 
   @percentile_between(@worst_ending().worst.proceeds, @best_ending().best.proceeds, percent)
 }
@@ -230,6 +228,10 @@ pub spec fn shuffles_ending_in(plan: Plan, week: Int) -> Int {
 // How many of those have just this many misses.
 pub spec fn ending_in(plan: Plan, week: Int, misses: Int) -> Int {
   if week_after(plan, misses) == week { shuffles_with(plan.deck, misses) } else { 0 }
+}
+
+pub spec fn is_percentile(plan: Plan, seed: Money, amount: Money, percent: Percent) -> Bool {
+  seldom_below(plan, seed, amount, percent) and not seldom_below(plan, seed, amount + cent, percent)
 }
 
 // No more than `percent` of shuffles leave proceeds of less than `amount`.

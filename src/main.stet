@@ -40,6 +40,16 @@ fn describe_mistake(source: [u8], mistake: json.Error) -> Text {
 }
 
 fn main() -> u8 {
+  // It writes the report of the plan that was read, and exits with 0 only if all of it was written.
+  claim before report.write(plan) { Plan.parse returned plan }
+  claim before io.write_stdout(text) {
+    any report.write(_) returned written { text == written.bytes }
+  }
+
+  claim if result == 0 {
+    after report.write(_) returned _ { io.write_stdout returned _ }
+  }
+
   options = cli.read<Options>("jackpot") catch e { return cli.report(e) }
   source = io.reader_or_stdin(options.plan.path()).read_all() catch e {
     return complain(:unreadable, "{e}")

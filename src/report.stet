@@ -2,7 +2,7 @@
 import unicode
 import ./books { Books }
 import ./chance { Chance }
-import ./forecast { Forecast, Season }
+import ./forecast { Forecast, Season, is_highest, is_lowest, is_percentile }
 import ./money { Money, cent, dollars }
 import ./opening {
   is_affordable, is_largest_affordable, largest_affordable, largest_unaffordable,
@@ -103,17 +103,10 @@ fn smaller_seeds(season: Season, suggested: Money) -> Text {
 }
 
 fn proceeds(forecast: Forecast) -> Text {
-  amounts = [
-    ("Lowest possible", forecast.worst_ending().worst.proceeds),
-    ("9 seasons in 10 reach", forecast.percentile(10)),
-    ("Half of seasons reach", forecast.percentile(50)),
-    ("1 season in 10 reaches", forecast.percentile(90)),
-    ("Highest possible", forecast.best_ending().best.proceeds),
-    ("Average", forecast.average()),
-  ]
   var rows: List<List<Text>> = [["", "Proceeds", "Less the seed"]]
-  for (label, amount) in amounts {
-    rows.push([label, dollars(amount), dollars(amount - forecast.seed)])
+  for figure in Figure.all {
+    amount = figure.amount(forecast)
+    rows.push([figure.label, dollars(amount), dollars(amount - forecast.seed)])
   }
 
   """
@@ -123,6 +116,33 @@ fn proceeds(forecast: Forecast) -> Text {
     That is {verdict(forecast)} your limit of {limit(forecast.season.plan)}.
 
     """
+}
+
+table Figure  | label: Str {
+  lowest      | "Lowest possible"
+  nine_in_ten | "9 seasons in 10 reach"
+  half        | "Half of seasons reach"
+  one_in_ten  | "1 season in 10 reaches"
+  highest     | "Highest possible"
+  average     | "Average"
+}
+
+fn Figure.amount(self, forecast: Forecast) -> Money {
+  spec plan = forecast.season.plan
+  claim if self == :lowest { is_lowest(plan, forecast.seed, result) }
+  claim if self == :nine_in_ten { is_percentile(plan, forecast.seed, result, 10) }
+  claim if self == :half { is_percentile(plan, forecast.seed, result, 50) }
+  claim if self == :one_in_ten { is_percentile(plan, forecast.seed, result, 90) }
+  claim if self == :highest { is_highest(plan, forecast.seed, result) }
+
+  match self {
+    :lowest => forecast.worst_ending().worst.proceeds
+    :nine_in_ten => forecast.percentile(10)
+    :half => forecast.percentile(50)
+    :one_in_ten => forecast.percentile(90)
+    :highest => forecast.best_ending().best.proceeds
+    :average => forecast.average()
+  }
 }
 
 fn verdict(forecast: Forecast) -> Str {
@@ -167,6 +187,12 @@ fn Line.amount(self, books: Books) -> Money {
     :expenses => books.expenses
     :proceeds => books.proceeds
   }
+}
+
+// The lines that are shown as going out add up to those that are shown as coming in.
+pub proof fn lines_add_up(books: Books) {
+  claim Line.all[..Int(Line.jackpot)].sum(line => line.amount(books))
+    == Line.all[Int(Line.jackpot)..].sum(line => line.amount(books))
 }
 
 fn ending_weeks(forecast: Forecast) -> Text {
