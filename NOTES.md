@@ -31,3 +31,4 @@
   exits with 0, even when it's over the limit.
 - If several weeks tie for the worst or the best course, the earliest is shown.
 - A chance that would round to 0% or 100% is shown as <0.01% or >99.99%.
+- The average is rounded to the nearest cent, and half a cent goes to the even one.

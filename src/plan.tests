@@ -53,3 +53,43 @@ test "the loss limit is less than certainty" {
 test "a misspelled expense isn't taken for no expense" {
   expect refusal("setup", "set_up").starts_with("expenses.set_up: ")
 }
+
+test "a plan with no takings is refused" {
+  source = example.utf8_lossy()
+  rows = source[
+    (source.find_bytes(`"takings"`) else never)..(source.find_bytes(`"opening_jackpot"`) else never)
+  ]
+  expect refusal(rows, `"takings": [],`) == "takings: must begin with a row whose from_jackpot is 0"
+  expect refusal(rows, "") == "takings: is needed"
+}
+
+test "a required figure is never guessed" {
+  (written, path) = each(
+    (`"cards": 54,`, "deck.cards"),
+    (`"cards": 2,`, "deck.consolation[0].cards"),
+    (`, "prize": 250`, "deck.consolation[0].prize"),
+    (`"first": "2027-02-05",`, "dates.first"),
+    (`, "final": "2027-05-21"`, "dates.final"),
+    (`"jackpot_percent": 40,`, "shares.jackpot_percent"),
+    (`"from_jackpot": 0,`, "takings[0].from_jackpot"),
+    (`, "weekly": 600`, "takings[0].weekly"),
+    (",\n  \"loss_limit_percent\": 5", "loss_limit_percent"),
+  )
+  expect refusal(written, "") == "{path}: is needed"
+}
+
+test "what's left out is one jackpot card, and no other prizes or expenses" {
+  plan = Plan.parse(`
+    {
+      "deck": { "cards": 52 },
+      "dates": { "first": "2027-02-05", "final": "2027-02-05" },
+      "shares": { "jackpot_percent": 50 },
+      "takings": [{ "from_jackpot": 0, "weekly": 100 }],
+      "loss_limit_percent": 5
+    }
+    `)
+  expect plan.deck == Deck { cards: 52, jackpot_cards: 1, consolation: [] }
+  expect plan.shares == Shares { jackpot_percent: 50, raffle_winner_percent: 0, fee_percent: 0 }
+  expect plan.expenses == Expenses { setup: 0, weekly: 0 }
+  expect plan.opening_jackpot is none
+}
