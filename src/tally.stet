@@ -109,7 +109,6 @@ pub fn Tally.merged(self, others: Tally, prize: Amount) -> Tally {
   var steps = List<Step>(), ours = 0, theirs = 0
   loop {
     invariant is_rising(steps)
-    invariant every at in 0..steps.size { has_hands(steps, at) }
     invariant if steps.last() is some(last) {
       splits_at(@steps, ours, last.total)
         and splits_at(others.steps, theirs, last.total - prize)

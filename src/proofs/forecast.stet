@@ -78,9 +78,7 @@ proof fn range_of_week(
   }
 
   prove falling_short(plan, seed, lowest + cent, most) > 0
-  prove falling_short(plan, seed, highest, fewest) < shuffles_with(plan.deck, fewest) by {
-    fewer_shuffles_over(plan.deck, fewest, least_paid, least_paid)
-  }
+  prove falling_short(plan, seed, highest, fewest) < shuffles_with(plan.deck, fewest)
 }
 
 spec fn covers_every_week(plan: Plan, seed: Money, endings: [Ending]) -> Bool {

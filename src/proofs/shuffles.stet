@@ -44,10 +44,6 @@ pub proof fn fewer_shuffles_over(deck: Deck, misses: Int, less: Money, more: Mon
 
 proof fn at_most_all_hands(prizes: [Amount], size: Int, amount: Money) {
   claim hands_over(prizes, size, amount) <= choose(prizes.size, size)
-
-  floor = min(amount, -cent)
-  fewer_hands_over(prizes, size, floor, amount)
-  all_hands_over(prizes, size, floor)
 }
 
 // Turning more cards never lowers the least that can be paid, or the most.
@@ -75,7 +71,6 @@ proof fn larger_hands_all_over(prizes: [Amount], size: Int, amount: Money) {
     larger_hands_all_over(rest, size, amount)
     fewer_hands_over(rest, size, amount - last, amount)
     at_most_all_hands(rest, size, amount - last)
-    at_most_all_hands(rest, size - 1, amount - last)
   }
 }
 

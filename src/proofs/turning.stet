@@ -53,7 +53,6 @@ proof fn each_card_leads(prizes: [Amount], size: Int, amount: Money) {
     each_card_leads(rest, size, amount)
     each_card_leads(rest, size - 1, amount - last)
     with_or_without_last(prizes, size, amount, rest.size)
-    prove prizes.without(rest.size) == rest
   }
 }
 
@@ -68,7 +67,8 @@ proof fn with_or_without_last(prizes: [Amount], size: Int, amount: Money, end: I
 
   if end > 0 {
     with_or_without_last(prizes, size, amount, end - 1)
-    prove prizes.without(end - 1)[..rest.size - 1] == rest.without(end - 1)
+
+    // A hand that holds one of the earlier cards either leaves the last one out, or holds that too.
     prove hands_with(prizes, end - 1, size, amount)
       == hands_with(rest, end - 1, size, amount)
         + hands_with(rest, end - 1, size - 1, amount - last)
