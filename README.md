@@ -51,21 +51,43 @@ takes 2 seconds and 300 MB, and one whose odd prizes run into the thousands can 
 
 ## What's proved
 
+These hold for every plan that the program accepts, in any run that finishes.
+
 - On every course, takings and seed money equal prizes, expenses and proceeds, to the cent. The
-  jackpot is never less than its seed.
-- A removed card never returns: the chance of a loss is counted from sets of cards that hold each
-  card of the deck at most once. Those counts add up to exactly the number of ways to shuffle it.
-- By that count, the suggested opening jackpot keeps the chance of a loss within the limit, and no
-  larger one does. None is suggested only if none is affordable.
-- If a smaller opening jackpot would be over the limit, the largest such is found, for the report to
-  warn of.
+  jackpot is never less than its seed. Each week takes what its row of `takings` says, and each
+  share and expense goes to its own line of the books.
+- A removed card never returns: the counts behind the odds are exactly those of turning the cards
+  one at a time, and taking each one out. They add up to the number of ways to shuffle the deck.
+- Each ending week's odds are its share of the shuffles. They add up to exactly 1 by the final date.
+- No season ends outside the range of proceeds, and both ends of it can happen. That holds for each
+  ending week's range too. The "9 in 10", "half" and "1 in 10" figures are right to the cent.
+- The suggested opening jackpot keeps the exact chance of a loss within the limit, and no larger one
+  does. None is suggested only if none is affordable.
+- If a smaller opening jackpot would be over the limit, the largest such is found. The warning is
+  made just when there is one, and the verdict is "OVER" just when the reported jackpot is over.
+- The tables are worked out for the plan's opening jackpot, or else the suggested one. The lines of
+  the books that go out add up to those that come in. Once a plan is accepted, the exit code is 0
+  only if its whole report was written.
+
+**Where the proofs stop.** They start from the plan as it was read, and take the final week's number
+from its dates on trust. They take the rules of the game from the formulas at the ends of
+src/books.stet, src/shuffles.stet and src/forecast.stet. They end at exact amounts and counts, and at
+the words named above. Writing those as dollars, fractions and percentages, and putting them in
+their places on the page, is only tested.
 
 ## What's only tested
 
-- That the proofs' formulas for a week's money and for counting shuffles describe the real game. They
-  are compared with a separate model that plays small decks card by card and tries every seed.
-- The odds of each ending week, and the range, percentiles and average of the proceeds, against the
-  same model.
-- Reading a plan, and the report's wording and figures.
-- That the program finishes, and that the largest plans don't overflow. Arithmetic is checked at run
-  time, so an overflow would stop it and never give a wrong figure.
+- The printed report. Tests read it back, add up its books, and compare each figure with a separate
+  model that plays the season card by card. They draw small games whose amounts are a few cents, and
+  decks of 52 to 54 cards with a club's amounts. Both have fractional percentages and several cards
+  of a kind. A full deck has up to three kinds of consolation card.
+- That the formulas are the game's rules, by the same model. On decks of up to five cards, it also
+  tries every opening jackpot.
+- The average, and that the earliest week is shown when several tie, by the same model.
+- Reading a plan, the weeks' dates, the messages, and exit codes 1, 2 and 3.
+- That the program finishes, and that the largest plans don't overflow.
+
+## What's checked at run time
+
+- A plan is tested against the limits above as it's read, and refused if it breaks one.
+- Arithmetic is checked, so an overflow would stop the program and never give a wrong figure.
