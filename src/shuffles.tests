@@ -37,3 +37,11 @@ test "every shuffle is counted once" {
   for misses in 0..=deck.losing_cards() { count = count.add(shuffles.count(misses)) }
   expect shuffles.chance_of(count).fraction() == "1"
 }
+
+fn Shuffles.totals_kept(self) -> Int { @hands.sum(tally => tally.size()) }
+
+test "a few gifts in a large deck need no more than a total for each set of gifts" {
+  gifts: List<Amount> = [19.99, 24.95, 49.50, 74.25, 99.98, 149.49]
+  consolation = gifts.map(prize => Consolation { cards: 1, prize })
+  expect Shuffles(Deck { cards: 200, consolation }).totals_kept() <= 64
+}

@@ -57,6 +57,9 @@ pub fn Tally.empty_hand() -> Tally {
   Tally { steps: [Step { total: 0, hands: Nat.from_u64(1) }] }
 }
 
+// How many different totals there are, which is what a tally's memory and time grow with.
+pub fn Tally.size(self) -> Size { @steps.size }
+
 pub fn Tally.count(self) -> Nat {
   claim result.value() == @over(-cent)
 
@@ -146,5 +149,5 @@ test "a tally agrees with a plain list of totals" (totals: List<u8>, amount: u8)
   expect tally.range()?.0 == totals.min().map(total => Money(total))
   expect tally.range()?.1 == totals.max().map(total => Money(total))
   expect tally.total_cents().to_int() == totals.sum(total => 100 * Int(total))
-  expect tally.steps.size == Set.of(totals).size
+  expect tally.size() == Set.of(totals).size
 }
