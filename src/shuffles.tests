@@ -1,3 +1,4 @@
+import ./games { ClubGame, SmallGame, plan_for }
 import ./plan { Consolation }
 
 // One jackpot card, a $10 card, a $5 card and a blank.
@@ -44,4 +45,25 @@ test "a few gifts in a large deck need no more than a total for each set of gift
   gifts: List<Amount> = [19.99, 24.95, 49.50, 74.25, 99.98, 149.49]
   consolation = gifts.map(prize => Consolation { cards: 1, prize })
   expect Shuffles(Deck { cards: 200, consolation }).totals_kept() <= 64
+}
+
+// There's a total at most for each choice of how many cards of each prize a hand holds. The largest
+// pile of equal cards should cost nothing, whatever it pays, and however the plan splits it up.
+fn most_totals(deck: Deck) -> Int {
+  var piles = Map<Amount, Int>()
+  piles[0] = deck.losing_cards() - deck.consolation_cards()
+  for kind in deck.consolation { piles.get_or_insert(kind.prize, 0) += kind.cards }
+
+  var choices = 1
+  for cards in piles.values().sorted()[..piles.size - 1] { choices *= cards + 1 }
+  choices
+}
+
+test "a deck's commonest card takes no memory, whether or not it pays" (
+  small: SmallGame,
+  club: ClubGame,
+) {
+  for deck in [plan_for(small.game()).deck, plan_for(club.game()).deck] {
+    expect Shuffles(deck).totals_kept() <= most_totals(deck)
+  }
 }
