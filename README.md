@@ -45,9 +45,11 @@ have four decimal places.
 | `opening_jackpot` | The seed to report the proceeds for | the suggested one |
 | `loss_limit_percent` | The largest chance of an overall loss that you accept, below 100 | required |
 
-Time and memory grow with the number of different totals that the consolation prizes can add up to.
-An ordinary plan takes a fraction of a second. A deck of 53 different prizes in odd cents up to $100
-takes 2 seconds and 300 MB, and one whose odd prizes run into the thousands can take gigabytes.
+Time and memory grow with the number of different totals that the consolation prizes can add up to,
+leaving out the deck's commonest card. An ordinary plan takes a fraction of a second, even if 20 of
+its cards pay different prizes in odd cents. There's no cap: 53 such cards take 4 seconds and 300 MB
+if they pay up to $100, 30 seconds and 2.5 GB up to $1,000, and may use up the memory beyond that.
+Rounding their prizes to whole dollars makes such a plan nearly a hundred times cheaper.
 
 ## What's proved
 

@@ -37,6 +37,8 @@ pub fn times(n: Nat, factor: Size) -> Nat {
   n.mul(Nat.from_u64(u64(factor)))
 }
 
-fn quotient(n: Nat, divisor: Nat) -> Nat {
-  n.div_rem(divisor)?.quotient else panic("a chance is out of at least one way")
+pub fn quotient(n: Nat, divisor: Nat) -> Nat {
+  claim divisor.value() > 0 and result.value() == n.value() / divisor.value()
+
+  n.div_rem(divisor)?.quotient else panic("the divisor counts at least one way")
 }

@@ -160,9 +160,9 @@ pub fn Forecast.average(self) -> Money {
   for misses in 0..=plan.deck.losing_cards() {
     before_consolation = @weeks[plan.ending_week(misses)].proceeds
     cents = cents.add(shuffles.count(misses).to_integer().mul_int(before_consolation.units))
-    cents = cents.sub(shuffles.consolation_cents(misses))
   }
 
+  cents = cents.sub(shuffles.consolation_cents())
   mean = cents.div_rounded(shuffles.all.to_integer(), :half_even) else panic("a deck has an order")
   Money.units(mean.to_int() else panic("a mean is no larger than what it's the mean of"))
 }

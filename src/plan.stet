@@ -62,8 +62,7 @@ pub fn Deck.losing_cards(self) -> Int { @cards - @jackpot_cards }
 
 pub fn Deck.consolation_cards(self) -> Int { @consolation.sum(kind => kind.cards) }
 
-// What each losing card pays. The blanks come first, since they're cheapest to count before the
-// prizes have spread the totals out.
+// What each losing card pays.
 pub fn Deck.prizes(self) -> List<Amount> {
   claim never panics
   claim terminates

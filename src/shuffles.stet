@@ -3,22 +3,25 @@
 // money is the *hand* of losing cards that come before the first jackpot card: how many misses it
 // holds, and what they pay.
 import big { Integer, Nat }
-import ./chance { Chance, times }
+import ./chance { Chance, quotient, times }
 import ./money { Amount, Money, cent }
 import ./plan { Deck }
 import ./tally { AnyAmount, Tally }
 
-part proofs/shuffles, proofs/turning
+part hands, proofs/hands, proofs/shuffles, proofs/turning
 
-// Both lists are indexed by the number of misses.
+// `counts` and `per_hand` are indexed by the number of misses.
 pub type Shuffles {
   pub readonly deck: Deck,
-  hands: List<Tally>,
+  hands: Hands,
+  all_prizes: Money,
+  counts: List<Nat>,
   per_hand: List<Nat>,
   pub readonly all: Nat,
 }
-  claim @hands.size == @per_hand.size == @deck.losing_cards() + 1
-  claim counts_hands(@hands, @deck.prizes())
+  claim @counts.size == @per_hand.size == @deck.losing_cards() + 1
+  claim @hands.prizes == @deck.prizes() and @all_prizes == @deck.prizes().sum()
+  claim every misses in 0..@counts.size { @counts[misses].value() == shuffles_with(@deck, misses) }
   claim every misses in 0..@per_hand.size {
     @per_hand[misses].value() == shuffles_per_hand(@deck, misses)
   }
@@ -32,22 +35,32 @@ pub fn Shuffles.new(deck: Deck) -> Shuffles {
     times(orders[misses], deck.jackpot_cards).mul(orders[deck.cards - misses - 1])
   })
 
-  Shuffles { deck, hands: tally_hands(deck.prizes()), per_hand, all: orders[deck.cards] }
+  hand_counts = binomials(deck.losing_cards())
+  counts = List.filled_by(per_hand.size, misses => hand_counts[misses].mul(per_hand[misses]))
+  prizes = deck.prizes()
+  all_prizes = prizes.sum()
+  Shuffles { deck, hands: Hands(prizes), all_prizes, counts, per_hand, all: orders[deck.cards] }
 }
 
 // How many shuffles have just this many misses.
 pub fn Shuffles.count(self, misses: Size) -> Nat {
   claim result.value() == shuffles_with(@deck, misses)
 
-  proof all_shuffles_over(@deck, misses, -cent)
-  @hands[misses].count().mul(@per_hand[misses])
+  @counts[misses]
 }
 
 // How many of those pay more than `amount` in consolation prizes.
 pub fn Shuffles.count_over(self, misses: Size, amount: Money) -> Nat {
   claim result.value() == shuffles_over(@deck, misses, amount)
 
-  @hands[misses].count_over(amount).mul(@per_hand[misses])
+  // The searches for an opening jackpot mostly ask about amounts that no hand comes near.
+  if amount >= @all_prizes { return Nat.zero() }
+  if amount < 0 {
+    proof all_shuffles_over(@deck, misses, amount)
+    return @counts[misses]
+  }
+
+  @hands.count_over(misses, amount).mul(@per_hand[misses])
 }
 
 // The least and the most that this many misses can pay.
@@ -57,39 +70,20 @@ pub fn Shuffles.consolation_range(self, misses: Size) -> (Money, Money) {
   claim never_exceeds(@deck, misses, result.1) and not never_exceeds(@deck, misses, result.1 - cent)
 
   proof all_shuffles_over(@deck, misses, -cent)
-  @hands[misses].range() else panic("there's a hand of every size up to all the losing cards")
+  @hands.range(misses)
 }
 
-// The consolation prizes of all the shuffles with this many misses, added up.
-pub fn Shuffles.consolation_cents(self, misses: Size) -> Integer {
-  @hands[misses].total_cents().mul(@per_hand[misses].to_integer())
+// The consolation prizes of all the shuffles, added up. A card pays when it lies above every
+// jackpot card, and among itself and those, each is on top equally often.
+pub fn Shuffles.consolation_cents(self) -> Integer {
+  shuffles_per_card = quotient(@all, Nat.from_u64(u64(@deck.jackpot_cards + 1)))
+  shuffles_per_card.to_integer().mul_int(@all_prizes.units)
 }
 
 pub fn Shuffles.chance_of(self, take count: Nat) -> Chance {
   claim result.ways == old count and result.out_of.value() == factorial(@deck.cards)
 
   Chance { ways: count, out_of: @all }
-}
-
-// The hands of each size, built up a card at a time like the rows of Pascal's triangle.
-fn tally_hands(prizes: [Amount]) -> List<Tally> {
-  claim result.size == prizes.size + 1 and counts_hands(result, prizes)
-
-  var hands: List<Tally> = [Tally.empty_hand()]
-  for at, prize in prizes {
-    invariant hands.size == at + 1 and counts_hands(hands, prizes[..at])
-
-    hands.push(Tally.no_hands())
-
-    // Going from large hands to small ones, the new card never joins a hand that already has it.
-    for size in reverse 1..at + 2 {
-      invariant every n in size..hands.size { counts_size(hands[n], prizes[..at + 1], n) }
-
-      hands[size] = hands[size].merged(hands[size - 1], prize)
-    }
-  }
-
-  hands
 }
 
 fn factorials(last: Size) -> List<Nat> {

@@ -39,7 +39,7 @@ test "every shuffle is counted once" {
   expect shuffles.chance_of(count).fraction() == "1"
 }
 
-fn Shuffles.totals_kept(self) -> Int { @hands.sum(tally => tally.size()) }
+fn Shuffles.totals_kept(self) -> Int { @hands.others.sum(tally => tally.size()) }
 
 test "a few gifts in a large deck need no more than a total for each set of gifts" {
   gifts: List<Amount> = [19.99, 24.95, 49.50, 74.25, 99.98, 149.49]

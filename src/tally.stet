@@ -1,6 +1,6 @@
 // Counts hands of cards by the total of their prizes. Hands with the same total share an entry, so
 // a real deck's 2^53 hands take a few thousand entries.
-import big { Integer, Nat }
+import big { Nat }
 import ./money { Amount, Money, cent }
 
 // `hands` have this total or more. Counting them that way makes a lookup one binary search.
@@ -60,12 +60,6 @@ pub fn Tally.empty_hand() -> Tally {
 // How many different totals there are, which is what a tally's memory and time grow with.
 pub fn Tally.size(self) -> Size { @steps.size }
 
-pub fn Tally.count(self) -> Nat {
-  claim result.value() == @over(-cent)
-
-  @count_from(0)
-}
-
 pub fn Tally.count_over(self, amount: Money) -> Nat {
   claim result.value() == @over(amount)
 
@@ -90,17 +84,6 @@ pub fn Tally.range(self) -> (Money, Money)? {
   }
 
   ((try @steps.first()).total, (try @steps.last()).total)
-}
-
-// What all the hands pay between them.
-pub fn Tally.total_cents(self) -> Integer {
-  var cents = Integer.from_int(0), previous: Money = 0
-  for step in @steps {
-    cents = cents.add(step.hands.to_integer().mul_int((step.total - previous).units))
-    previous = step.total
-  }
-
-  cents
 }
 
 // These hands, together with each of `others` with one more card in it, which pays `prize`.
@@ -145,9 +128,8 @@ test "a tally agrees with a plain list of totals" (totals: List<u8>, amount: u8)
   var tally = Tally.no_hands()
   for total in totals { tally = tally.merged(Tally.empty_hand(), Money(total)) }
   expect tally.count_over(Money(amount)) == Nat.from_u64(u64(totals.count(each => each > amount)))
-  expect tally.count() == Nat.from_u64(u64(totals.size))
+  expect tally.count_over(-cent) == Nat.from_u64(u64(totals.size))
   expect tally.range()?.0 == totals.min().map(total => Money(total))
   expect tally.range()?.1 == totals.max().map(total => Money(total))
-  expect tally.total_cents().to_int() == totals.sum(total => 100 * Int(total))
   expect tally.size() == Set.of(totals).size
 }

@@ -50,3 +50,15 @@ text = report(
 )
 assert "AFFORDABLE OPENING JACKPOT: $500.00" in text
 assert "Highest possible $47,829.00" in text
+
+# The largest deck, with 20 gifts whose million sets all have different totals. A season that lasts
+# all 1,000 weeks pays $10,485.75 for them, and nothing or $10 for each of its other 979 misses.
+for common, last_week in ((0, "$9,989,514.25"), (10, "$9,979,724.25")):
+    gifts = [{"cards": 1, "prize": 2**power / 100} for power in range(20)]
+    text = report(
+        {"cards": 1000, "consolation": gifts + [{"cards": 979, "prize": common}]},
+        shares={"jackpot_percent": 0},
+        takings=[{"from_jackpot": 0, "weekly": 10_000}],
+        loss_limit_percent=5,
+    )
+    assert text.endswith(f"{last_week} {last_week}")
