@@ -55,6 +55,7 @@ fn Hands.range(self, size: Size) -> (Money, Money) {
   var (least, most) = @range_with(size, fewest)
   proof @first_mix(size, least, most)
   for others in fewest + 1..@most_others(size) + 1 {
+    // The range so far is that of the hands with fewer of the other cards.
     invariant 0 <= least <= most and @spans(size, others, least, most)
 
     (low, high) = @range_with(size, others)

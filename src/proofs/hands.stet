@@ -11,7 +11,6 @@ proof fn set_aside(prizes: [Amount], prize: Amount, size: Int, amount: Money) {
     set_aside(earlier, prize, size, amount)
     set_aside(earlier, prize, size - 1, amount - last)
     if last != prize {
-      prove rest == earlier.filter(each => each != prize) + [last]
       one_more_other(
         earlier.filter(each => each != prize),
         last,
@@ -70,19 +69,7 @@ proof fn pascal(rest: [Amount], copies: Int, prize: Amount, size: Int, amount: M
     == mixed(rest, copies - 1, prize, size, amount, end)
       + mixed(rest, copies - 1, prize, size - 1, amount - prize, end)
 
-  if end > 0 {
-    pascal(rest, copies, prize, size, amount, end - 1)
-    common = size - (end - 1)
-    prove amount - prize - prize * (common - 1) == amount - prize * common
-    prove choose(copies, common) == choose(copies - 1, common) + choose(copies - 1, common - 1)
-  }
-}
-
-proof fn no_copies(rest: [Amount], prize: Amount, size: Int, amount: Money, end: Int) {
-  claim mixed(rest, 0, prize, size, amount, end)
-    == if size < end { hands_over(rest, size, amount) } else { 0 }
-
-  if end > 0 { no_copies(rest, prize, size, amount, end - 1) }
+  if end > 0 { pascal(rest, copies, prize, size, amount, end - 1) }
 }
 
 proof fn all_mixes(rest: [Amount], copies: Int, prize: Amount, size: Int, amount: Money, end: Int) {
@@ -94,8 +81,6 @@ proof fn all_mixes(rest: [Amount], copies: Int, prize: Amount, size: Int, amount
     all_mixes(rest, copies - 1, prize, size, amount, end)
     all_mixes(rest, copies - 1, prize, size - 1, amount - prize, end)
     pascal(rest, copies, prize, size, amount, end)
-  } else {
-    no_copies(rest, prize, size, amount, end)
   }
 }
 
@@ -145,7 +130,6 @@ proof fn Hands.first_mix(self, size: Size, low: Money, high: Money) {
   claim @spans(size, @fewest_others(size) + 1, low, high)
 
   end = @fewest_others(size) + 1
-  @covers(size, -cent)
   prove every x: AnyAmount {
     over = @over(size, x.amount, end)
     all = @over(size, -cent, end)
@@ -222,10 +206,6 @@ proof fn Hands.one_more_mix(
 
   all_hands_over(@rest(), others, -cent - paid)
   within_range(@rest(), others, low - paid, high - paid, amount - paid)
-  prove choose(@common.size - 1, size - others) >= 1
-  prove added
-    == hands_over(@rest(), others, amount - paid) * choose(@common.size - 1, size - others)
-  prove all == choose(@rest().size, others) * choose(@common.size - 1, size - others)
 }
 
 proof fn within_range(prizes: [Amount], size: Int, least: Money, most: Money, amount: Money) {
