@@ -47,7 +47,7 @@ fn main() -> u8 {
   }
 
   claim if result == 0 {
-    after report.write(_) returned _ { io.write_stdout returned _ }
+    after Plan.parse(_) returned _ { io.write_stdout returned _ }
   }
 
   options = cli.read<Options>("jackpot") catch e { return cli.report(e) }
