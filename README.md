@@ -61,6 +61,7 @@ These hold for every plan that the program accepts, in any run that finishes.
 - A removed card never returns: the counts behind the odds are exactly those of turning the cards
   one at a time, and taking each one out. They add up to the number of ways to shuffle the deck.
 - Each ending week's odds are its share of the shuffles. They add up to exactly 1 by the final date.
+  The draws are seven days apart from the first date, and the final week falls on the final date.
 - No season ends outside the range of proceeds, and both ends of it can happen. That holds for each
   ending week's range too. The "9 in 10", "half" and "1 in 10" figures are right to the cent.
 - The suggested opening jackpot keeps the exact chance of a loss within the limit, and no larger one
@@ -71,11 +72,10 @@ These hold for every plan that the program accepts, in any run that finishes.
   the books that go out add up to those that come in. Once a plan is accepted, the exit code is 0
   only if its whole report was written.
 
-**Where the proofs stop.** They start from the plan as it was read, and take the final week's number
-from its dates on trust. They take the rules of the game from the formulas at the ends of
-src/books.stet, src/shuffles.stet and src/forecast.stet. They end at exact amounts and counts, and at
-the words named above. Writing those as dollars, fractions and percentages, and putting them in
-their places on the page, is only tested.
+**Where the proofs stop.** They start from the plan as it was read. They take the rules of the game
+from the formulas at the ends of src/books.stet, src/shuffles.stet and src/forecast.stet. They end at
+exact amounts, counts and dates, and at the words named above. Writing those as dollars, fractions
+and percentages, and putting them in their places on the page, is only tested.
 
 ## What's only tested
 
@@ -86,7 +86,7 @@ their places on the page, is only tested.
 - That the formulas are the game's rules, by the same model. On decks of up to five cards, it also
   tries every opening jackpot.
 - The average, and that the earliest week is shown when several tie, by the same model.
-- Reading a plan, the weeks' dates, the messages, and exit codes 1, 2 and 3.
+- Reading a plan, the messages, and exit codes 1, 2 and 3.
 - That the program finishes, and that the largest plans don't overflow.
 
 ## What's checked at run time

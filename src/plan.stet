@@ -89,11 +89,16 @@ pub fn Deck.prizes(self) -> List<Amount> {
 pub fn Dates.final_week(self) -> Int {
   claim result >= 1
 
+  // A draw each week from the first date lands on the final date in just this week.
+  claim @first.plus_days(7 * (result - 1)) == @final
+
   time.days_between(@first, @final) / 7 + 1
 }
 
 pub fn Dates.of_week(self, week: Int) -> time.Date {
   require 1 <= week <= @final_week()
+  claim time.days_between(@first, result) == 7 * (week - 1)
+  claim time.days_between(result, @final) >= 0
 
   @first.plus_days(7 * (week - 1)) else panic("a day between two dates is a date")
 }
