@@ -10,6 +10,14 @@
 - **Do consolation cards pay on the final night?** We assume that each one turned there pays, which
   is the costlier reading.
 - **Who pays for consolation prizes?** We take them from the charity's share, never from the jackpot.
+- **Should a plan that's too costly to count be refused?** We try every plan, so one with dozens of
+  different prizes in odd cents can use up the memory and give no report. A cap would stop it with a
+  message, but would also refuse plans that a larger machine could finish.
+- **Should a chance that's close to the limit get more decimal places?** We round to two, and judge by
+  the exact fraction that's printed beside it. So 1/54 is shown as 1.85%, and is OVER a limit of 1.85%.
+- **Should the suggestion say how much could be lost?** We limit only the chance of a loss, as the
+  spec does. With a limit of 10%, the example suggests $12,015.00, which can lose $10,287.50. The
+  report shows that loss only if it's worked out for that jackpot.
 
 ## Rules that must always hold
 1. On every course of the season, takings and seed money equal prizes, expenses and proceeds, to the

@@ -49,7 +49,9 @@ Time and memory grow with the number of different totals that the consolation pr
 leaving out the deck's commonest card. An ordinary plan takes a fraction of a second, even if 20 of
 its cards pay different prizes in odd cents. There's no cap: 53 such cards take 4 seconds and 300 MB
 if they pay up to $100, 30 seconds and 2.5 GB up to $1,000, and may use up the memory beyond that.
-Rounding their prizes to whole dollars makes such a plan nearly a hundred times cheaper.
+Rounding their prizes to whole dollars makes such a plan nearly a hundred times cheaper. A deck of
+1,000 can take 15 seconds or more if most of its cards pay, or if the season runs for many years and
+its takings go up and down.
 
 ## What's proved
 
