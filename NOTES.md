@@ -1,24 +1,5 @@
 # Notes
 
-## Open questions about the spec
-- **What is an overall loss?** The spec's equation counts the seed as money coming in, so the
-  proceeds haven't paid for it yet. We take the seed to be the charity's own money, and a loss to be
-  proceeds that are less than the seed. Breaking even isn't a loss.
-- **What are the takings between two of the listed jackpot sizes?** We use the figure for the smaller
-  size, and don't interpolate, so that every amount is one that the treasurer wrote. Where the crowd
-  grows with the jackpot, that errs on the low side. More rows give a smoother curve.
-- **Do consolation cards pay on the final night?** We assume that each one turned there pays, which
-  is the costlier reading.
-- **Who pays for consolation prizes?** We take them from the charity's share, never from the jackpot.
-- **Should a plan that's too costly to count be refused?** We try every plan, so one with dozens of
-  different prizes in odd cents can use up the memory and give no report. A cap would stop it with a
-  message, but would also refuse plans that a larger machine could finish.
-- **Should a chance that's close to the limit get more decimal places?** We round to two, and judge by
-  the exact fraction that's printed beside it. So 1/54 is shown as 1.85%, and is OVER a limit of 1.85%.
-- **Should the suggestion say how much could be lost?** We limit only the chance of a loss, as the
-  spec does. With a limit of 10%, the example suggests $12,015.00, which can lose $10,287.50. The
-  report shows that loss only if it's worked out for that jackpot.
-
 ## Rules that must always hold
 1. On every course of the season, takings and seed money equal prizes, expenses and proceeds, to the
    cent.
@@ -27,16 +8,30 @@
 4. No season ends outside the reported range of proceeds, and both ends of it can happen.
 5. The suggested opening jackpot keeps the exact chance of an overall loss within my limit.
 6. No larger opening jackpot does, and I'm told that none is affordable only when that's so.
+7. No season that opens with the suggested jackpot loses more than I'm told, and one that ends in
+   the named week loses exactly that much.
+8. I'm told that I lose nothing only when no course makes a loss.
+9. A message about a mistake in my plan never gives its line twice.
 
 ## Other rules
+- The seed is the charity's own money, so a loss is proceeds below it. Breaking even isn't a loss.
+- Takings step between rows: a jackpot between two listed sizes takes the smaller size's figure.
 - A week's takings depend on the jackpot that it starts with. Its winner gets that week's share too.
 - Each share of a week's takings is rounded down to a cent, and the odd cents stay with the charity.
 - The final night has one week's takings, expenses and raffle prize, however many cards are turned.
+- Each consolation card that's turned on the final night pays.
+- Consolation prizes come from the charity's share, never from the jackpot.
 - The first jackpot card ends the season, even if the deck has several.
 - Takings may fall from one row to the next, as well as rise.
-- A chance of a loss that equals the limit is within it.
+- A plan isn't refused for being costly to count, even if it may use up the memory.
+- The limit bounds only the chance of a loss, and not its size. A chance that equals it is within it.
+- A chance has two decimal places, and is judged by its exact fraction. So 1/54 is shown as 1.85%,
+  and is OVER a limit of 1.85%.
+- The suggestion says the most that can be lost: the suggested jackpot less the lowest proceeds of a
+  season that opens with it, whatever `opening_jackpot` the plan gives. That can be more than the
+  jackpot itself. A suggestion of $0.00 has this line, and one of NONE doesn't.
 - If no opening jackpot is affordable and the plan gives none, the report is for $0.00. A report
   exits with 0, even when it's over the limit.
-- If several weeks tie for the worst or the best course, the earliest is shown.
+- If several weeks tie for the worst loss, or the worst or the best course, the earliest is shown.
 - A chance that would round to 0% or 100% is shown as <0.01% or >99.99%.
 - The average is rounded to the nearest cent, and half a cent goes to the even one.
