@@ -38,6 +38,32 @@ test "a misspelled name's line is given once" with scenarios {
   })
 }
 
+test "a syntax error's line is given once" with scenarios {
+  (written, mistyped, reason) = each(
+    ("54,", "54", "must be JSON, but has a syntax error at line 4, column 5"),
+    (
+      `"opening_jackpot": 500,`,
+      `"opening_jackpot": 500, // seed`,
+      "must be JSON, which doesn't allow comments, but has a '/' at line 20, column 27",
+    ),
+  )
+  with_tool(() => {
+    expect run_command("-", input: example.utf8_lossy().replace(written, mistyped))
+      == CommandResult { exit_code: 1, stderr: "jackpot: {reason}\n" }
+  })
+}
+
+test "a syntax error that's worded without its line still gets one" with scenarios {
+  (source, message) = each(
+    (`{ "deck" 54 }`, "line 1: must be JSON, but has a syntax error at byte 9"),
+    ("\{\n\"deck\":", "line 2: must be JSON, but ends too soon"),
+  )
+  with_tool(() => {
+    expect run_command("-", input: source)
+      == CommandResult { exit_code: 1, stderr: "jackpot: {message}\n" }
+  })
+}
+
 test "a missing file is reported" with scenarios {
   with_tool(() => {
     expect run_command("x")
