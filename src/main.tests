@@ -64,6 +64,70 @@ test "a syntax error that's worded without its line still gets one" with scenari
   })
 }
 
+type Place = Int where 0 <= it <= example.size
+type Cut = Int where 0 <= it <= 3
+
+// These lead to mistakes in the syntax, in names and in values. Some could pass for a message's
+// words.
+const slips: List<Text> = [
+  "",
+  ",",
+  "}",
+  "\"",
+  "\\",
+  "\n",
+  "x",
+  "é",
+  "-",
+  "9",
+  "null",
+  "NaN",
+  "// note",
+  "/* note */",
+  `"weekly": 1,`,
+  `"line 3": 1,`,
+  " at line 3, column 1",
+]
+
+type Slip = Int where 0 <= it < slips.size
+type Layout = as_written | one_line | windows | cut_short
+
+// The example, with `cut` bytes replaced by a slip.
+fn mistyped(at: Place, cut: Cut, slip: Slip, layout: Layout) -> List<u8> {
+  start = concat([example[..at], slips[slip]])
+  whole = concat([start, example[min(at + cut, example.size)..]])
+  match layout {
+    :as_written => whole
+    :one_line => whole.replace("\n", "")
+    :windows => concat(["\u{feff}", whole.replace("\n", "\r\n")])
+    :cut_short => start
+  }
+}
+
+fn lines_named(message: Str) -> List<Int> {
+  message.split_text("line ")
+    .list()[1..]
+    .filter_map(rest => rest[..rest.skip(0, ascii_set("0123456789"))].to_int())
+}
+
+test "whatever is mistyped, the message gives its line, and only once" (
+  at: Place,
+  cut: Cut,
+  slip: Slip,
+  layout: Layout,
+) with scenarios {
+  source = mistyped(at, cut, slip, layout)
+  _ = Plan.parse(source) catch mistake {
+    offset = mistake.offset else panic("a mistake in UTF-8 text has a place")
+    line = 1 + source[..offset].count(byte => byte == '\n')
+    with_tool(() => {
+      refusal = run_command("-", input: source)
+      expect refusal.exit_code == 1
+      expect lines_named(refusal.stderr) == [line]
+    })
+  }
+}
+
 test "a missing file is reported" with scenarios {
   with_tool(() => {
     expect run_command("x")
