@@ -25,9 +25,9 @@ fn complain(failure: Failure, message: Str) -> u8 {
 }
 
 fn describe_mistake(source: [u8], mistake: json.Error) -> Text {
-  // The reason for an unknown name already gives its place.
+  // The reasons for an unknown name, and for most syntax errors, already give their line.
   reason = "{mistake.reason}"
-  if reason.starts_with("line ") { return reason }
+  if reason.starts_with("line ") or reason.contains(" at line ") { return reason }
 
   var parts = List<Text>()
   if mistake.offset is some(offset) {
