@@ -5,7 +5,8 @@ Queen of Hearts or Chase the Ace. Each week one raffle winner turns over a card.
 card and rolls the jackpot on, and on the final date drawing continues until someone wins.
 
 It counts every way that the cards can fall, with no sampling, and reports the odds of each ending
-week, the proceeds, and the largest opening jackpot that the charity can afford.
+week, the proceeds, the largest opening jackpot that the charity can afford, and the most that it
+could lose with that jackpot.
 
 ## Running it
 
@@ -18,10 +19,12 @@ includes:
     LARGEST AFFORDABLE OPENING JACKPOT: $325.00
     Your limit on the chance of an overall loss is 5%.
     With this jackpot, the chance is 4.29% (exactly 54277/1265004).
+    At worst you lose $500.00, if the season ends in week 3.
     Every smaller opening jackpot is within the limit too.
 
 The opening jackpot is the charity's own *seed* money. *Proceeds* are takings plus the seed, less
-prizes and expenses. An *overall loss* is proceeds that don't repay the seed.
+prizes and expenses. An *overall loss* is proceeds that don't repay the seed. Your limit bounds
+only the chance of one, so read the worst loss too: it can be more than the seed itself.
 
 Give `-` to read the plan from standard input. The exit code is 1 for a mistake in the plan, 2 for a
 wrong command line or a file that can't be read, and 3 if the report can't be written.

@@ -6,6 +6,7 @@ On 2027-05-21 (week 16), drawing continues until someone wins.
 LARGEST AFFORDABLE OPENING JACKPOT: $325.00
 Your limit on the chance of an overall loss is 5%.
 With this jackpot, the chance is 4.29% (exactly 54277/1265004).
+At worst you lose $500.00, if the season ends in week 3.
 Every smaller opening jackpot is within the limit too.
 
 PROCEEDS, WITH AN OPENING JACKPOT OF $500.00

@@ -39,6 +39,8 @@ pub fn Course.proceeds(self, seed: Int) -> Int { @takings + seed - @paid_out() }
 
 pub fn Course.is_loss(self) -> Bool { @paid_out() > @takings }
 
+pub fn Course.loss(self) -> Int { @paid_out() - @takings }
+
 pub fn nat(n: Int) -> Nat { Nat.from_u64(u64(n)) }
 
 // How many shuffles take a course that passes the test.

@@ -32,11 +32,14 @@ fn expect_suggestion(text: Str, game: Game) -> Int? {
   figure = after(text, "OPENING JACKPOT:")[0]
   if figure == "NONE" {
     expect not expect_risk(after(text, "Starting from $0.00, it is"), game, game.courses(0))
+    expect not text.contains("At worst")
     return none
   }
 
   seed = cents(figure)
-  expect expect_risk(after(text, "With this jackpot, the chance is"), game, game.courses(seed))
+  courses = game.courses(seed)
+  expect expect_risk(after(text, "With this jackpot, the chance is"), game, courses)
+  expect_worst_loss(text.lines()[3], courses)
   expect not game.is_affordable(seed + 1)
   if text.contains("Take care") {
     safe = after(text, "Anything from")
@@ -50,6 +53,18 @@ fn expect_suggestion(text: Str, game: Game) -> Int? {
   }
 
   seed
+}
+
+fn expect_worst_loss(line: Str, courses: Courses) {
+  losses = courses.keys().filter(course => course.is_loss())
+  worst = losses.min_by(course => (-course.loss(), course.week)) else {
+    expect line == "At worst you lose nothing."
+    return
+  }
+
+  amount = after(line, "you lose")[0].trim_suffix(",")
+  expect cents(amount) == worst.loss()
+  expect line == "At worst you lose {amount}, if the season ends in week {worst.week}."
 }
 
 fn expect_proceeds(text: Str, game: Game, courses: Courses, seed: Int) {

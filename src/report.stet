@@ -77,13 +77,22 @@ fn suggestion(season: Season, suggested: Money?) -> Text {
     Starting from $0.00, it is {exactly(season.forecast(0).chance_of_loss())}.
 
     """
+  forecast = season.forecast(seed)
   """
     {title}: {dollars(seed)}
     Your limit on the chance of an overall loss is {limit(season.plan)}.
-    With this jackpot, the chance is {exactly(season.forecast(seed).chance_of_loss())}.
+    With this jackpot, the chance is {exactly(forecast.chance_of_loss())}.
+    {worst_loss(forecast)}
     {smaller_seeds(season, seed)}
 
     """
+}
+
+fn worst_loss(forecast: Forecast) -> Text {
+  ending = forecast.worst_ending()
+  loss = forecast.seed - ending.worst.proceeds
+  if loss <= 0 { return "At worst you lose nothing." }
+  "At worst you lose {dollars(loss)}, if the season ends in week {ending.week}."
 }
 
 fn smaller_seeds(season: Season, suggested: Money) -> Text {

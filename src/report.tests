@@ -1,6 +1,7 @@
 import time
 import ./games { ClubGame, ClubSum, SmallGame, Takings, plan_for }
 import ./model { Game, Pile }
+import ./money { Amount }
 import ./plan { Dates, Deck, Expenses, Tier }
 import ./printed { expect_true_report }
 
@@ -29,6 +30,64 @@ test "the report warns when a smaller jackpot is too risky" {
   ]
   text = write(Plan { ..unseeded(), takings })
   expect text.contains("Anything from $1,960.00 to $5,170.00 is within the limit")
+}
+
+test "the worst loss is the suggested jackpot's, whatever the plan opens with" {
+  opening_jackpot: Amount? = each(none, 0, 500, 20_000)
+  text = write(Plan { ..unseeded(), opening_jackpot, loss_limit_percent: 6 })
+  expect text.contains("""
+    LARGEST AFFORDABLE OPENING JACKPOT: $5,010.00
+    Your limit on the chance of an overall loss is 6%.
+    With this jackpot, the chance is 5.82% (exactly 36787/632502).
+    At worst you lose $3,995.00, if the season ends in week 1.
+    Take care:
+    """)
+}
+
+// The charity keeps $50 a week, and the season may last until the last card.
+const plain_game = Game {
+  jackpot_cards: 1,
+  blanks: 3,
+  consolation: [],
+  final_week: 4,
+  to_jackpot: 500_000,
+  to_winner: 0,
+  fee: 0,
+  setup: 0,
+  weekly: 0,
+  tiers: [(0, 100_00)],
+  limit: 500_000,
+}
+
+// Checks the whole report against the model, and returns the suggested jackpot and its worst loss.
+fn suggested_loss(game: Game, opening_jackpot: Int? = none) -> (Text, Text?) {
+  text = write(plan_for(game, opening_jackpot))
+  expect_true_report(text, game, opening_jackpot)
+  (line_after(text, "OPENING JACKPOT: ") else never, line_after(text, "At worst you lose "))
+}
+
+fn line_after(text: Str, label: Str) -> Text? { (try text.cut_text(label).1).cut('\n').0 }
+
+test "breaking even at worst is losing nothing" {
+  game = Game { ..plain_game, blanks: 2, final_week: 3, limit: 0 }
+  expect suggested_loss(game, 500_00) == ("$50.00", "nothing.")
+}
+
+test "if weeks tie for the worst loss, the earliest is named" {
+  game = Game { ..plain_game, blanks: 2, consolation: [Pile { cards: 1, prize: 50_00 }] }
+  expect suggested_loss(game) == ("$100.00", "$50.00, if the season ends in week 1.")
+}
+
+test "the worst loss can be more than the suggested jackpot" {
+  consolation: List<Pile> = [Pile { cards: 1, prize: 400_00 }]
+  game = Game { ..plain_game, consolation, final_week: 2, tiers: [(0, 200_00)] }
+  expect suggested_loss(game, 20_00) == ("$100.00", "$300.00, if the season ends in week 2.")
+}
+
+test "a suggestion of $0.00 has a worst loss, and one of NONE doesn't" {
+  game = Game { ..plain_game, setup: 100_00, limit: 250_000 }
+  expect suggested_loss(game) == ("$0.00", "$50.00, if the season ends in week 1.")
+  expect suggested_loss(Game { ..game, limit: 100_000 }) == ("NONE", none)
 }
 
 test "a deck of one card ends on the first night" {

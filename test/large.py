@@ -24,6 +24,7 @@ text = report(
     loss_limit_percent=99.9999,
 )
 assert "AFFORDABLE OPENING JACKPOT: $1,000,000,000,000,000.00" in text
+assert "At worst you lose $999,000,000,000,000.00, if the season ends in week 1." in text
 
 # The most that it can lose: the setup, 1,000 weeks, 999 prizes and the seed, at a trillion each.
 text = report(
