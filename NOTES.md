@@ -24,7 +24,7 @@
 - The first jackpot card ends the season, even if the deck has several.
 - Takings may fall from one row to the next, as well as rise.
 - A plan isn't refused for being costly to count, even if it may use up the memory.
-- The limit bounds only the chance of a loss, and not its size. A chance that equals it is within it.
+- The limit bounds only the chance of a loss, and not its size. A chance may equal the limit.
 - A chance has two decimal places, and is judged by its exact fraction. So 1/54 is shown as 1.85%,
   and is OVER a limit of 1.85%.
 - The suggestion says the most that can be lost: the suggested jackpot less the lowest proceeds of a

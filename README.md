@@ -71,6 +71,9 @@ These hold for every plan that the program accepts, in any run that finishes.
   ending week's range too. The "9 in 10", "half" and "1 in 10" figures are right to the cent.
 - The suggested opening jackpot keeps the exact chance of a loss within the limit, and no larger one
   does. None is suggested only if none is affordable.
+- No season that opens with the suggested jackpot loses more than its worst loss. One that ends in
+  the named week loses exactly that much, and none that ends sooner does. The line says that you
+  lose nothing just when no course makes a loss.
 - If a smaller opening jackpot would be over the limit, the largest such is found. The warning is
   made just when there is one, and the verdict is "OVER" just when the reported jackpot is over.
 - The tables are worked out for the plan's opening jackpot, or else the suggested one. The lines of
@@ -90,8 +93,9 @@ and percentages, and putting them in their places on the page, is only tested.
   of a kind. A full deck has up to three kinds of consolation card.
 - That the formulas are the game's rules, by the same model. On decks of up to five cards, it also
   tries every opening jackpot.
-- The average, and that the earliest week is shown when several tie, by the same model.
-- Reading a plan, the messages, and exit codes 1, 2 and 3.
+- The average, and that the books show the earliest week when several tie, by the same model.
+- Reading a plan, the messages, and exit codes 1, 2 and 3. A test mistypes the example at random,
+  and checks that each message gives its line just once.
 - That the program finishes, and that the largest plans don't overflow.
 
 ## What's checked at run time

@@ -109,11 +109,13 @@ pub fn Forecast.chance_of_loss(self) -> Chance { @chance_below(@seed) }
 // The earliest ending whose worst books are the season's worst.
 pub fn Forecast.worst_ending(self) -> Ending {
   claim is_lowest(@season.plan, @seed, result.worst.proceeds)
+  claim is_first_with_lowest(@season.plan, @seed, result.week, result.worst.proceeds)
   claim has_true_range(@season.plan, @seed, result) and has_true_books(@season.plan, @seed, result)
 
   endings = @endings()
   worst = endings.min_by(ending => ending.worst.proceeds) else panic("a season has a first week")
   proof lowest_of_all(@season.plan, @seed, endings, worst)
+  proof none_sooner(@season.plan, @seed, endings, worst.week, worst.worst.proceeds)
   worst
 }
 
@@ -196,6 +198,12 @@ pub spec fn has_true_range(plan: Plan, seed: Money, ending: Ending) -> Bool {
 // No season that ends in this week leaves less than `amount`, and one leaves just that.
 pub spec fn is_lowest_in(plan: Plan, seed: Money, week: Int, amount: Money) -> Bool {
   not can_fall_short(plan, seed, week, amount) and can_fall_short(plan, seed, week, amount + cent)
+}
+
+// That's so of this week, and every season that ends sooner leaves more.
+pub spec fn is_first_with_lowest(plan: Plan, seed: Money, week: Int, amount: Money) -> Bool {
+  is_lowest_in(plan, seed, week, amount)
+    and every earlier in 1..week { not can_fall_short(plan, seed, earlier, amount + cent) }
 }
 
 pub spec fn is_highest_in(plan: Plan, seed: Money, week: Int, amount: Money) -> Bool {

@@ -5,9 +5,7 @@
 // draw the same crowd in every week. Within one, the proceeds are the same and only the amount to
 // repay grows. So the searches walk down from stretch to stretch, and bisect only inside one.
 import ./books { jackpot_after, proceeds_after, tier_at, tier_for }
-import ./forecast {
-  Forecast, Season, falling_short, falls_short_of_more, seldom_below, shuffles_below,
-}
+import ./forecast { Forecast, Season, falling_short, more_fall_short, seldom_below, shuffles_below }
 import ./money { Amount, Money, cent, max_amount }
 import ./plan { Plan, Tiers, max_cards }
 import ./shuffles { all_shuffles_over, every_shuffle_is_counted, factorial, shuffles_with }

@@ -2,7 +2,10 @@
 import unicode
 import ./books { Books }
 import ./chance { Chance }
-import ./forecast { Forecast, Season, is_highest, is_lowest, is_percentile }
+import ./forecast {
+  Forecast, Season, is_first_with_lowest, is_highest, is_lowest, is_percentile, more_fall_short,
+  shuffles_below,
+}
 import ./money { Money, cent, dollars }
 import ./opening {
   is_affordable, is_largest_affordable, largest_affordable, largest_unaffordable,
@@ -70,6 +73,13 @@ fn suggestion(season: Season, suggested: Money?) -> Text {
     result.starts_with("LARGEST AFFORDABLE OPENING JACKPOT: NONE\n")
   }
 
+  // A suggested jackpot comes with its own worst loss, whatever the plan opens with.
+  claim if suggested is some(largest) {
+    any worst_loss(forecast) returned line {
+      forecast.season == season and forecast.seed == largest and result.contains("\n{line}\n")
+    }
+  }
+
   title = "LARGEST AFFORDABLE OPENING JACKPOT"
   seed = suggested else return """
     {title}: NONE
@@ -89,9 +99,25 @@ fn suggestion(season: Season, suggested: Money?) -> Text {
 }
 
 fn worst_loss(forecast: Forecast) -> Text {
+  spec plan = forecast.season.plan
+  spec can_lose = shuffles_below(plan, forecast.seed, forecast.seed) > 0
+  claim (result == "At worst you lose nothing.") == not can_lose
+  claim if can_lose {
+    any loss: Money, week: Int {
+      result == "At worst you lose {dollars(loss)}, if the season ends in week {week}."
+        and is_lowest(plan, forecast.seed, forecast.seed - loss)
+        and is_first_with_lowest(plan, forecast.seed, week, forecast.seed - loss)
+    }
+  }
+
   ending = forecast.worst_ending()
   loss = forecast.seed - ending.worst.proceeds
-  if loss <= 0 { return "At worst you lose nothing." }
+  if loss <= 0 {
+    proof more_fall_short(plan, forecast.seed, forecast.seed, ending.worst.proceeds)
+    return "At worst you lose nothing."
+  }
+
+  proof more_fall_short(plan, forecast.seed, ending.worst.proceeds + cent, forecast.seed)
   "At worst you lose {dollars(loss)}, if the season ends in week {ending.week}."
 }
 

@@ -102,6 +102,24 @@ proof fn lowest_of_all(plan: Plan, seed: Money, endings: [Ending], worst: Ending
   one_shuffle_counts(plan, seed, worst.week, lowest + cent)
 }
 
+proof fn none_sooner(plan: Plan, seed: Money, endings: [Ending], week: Int, lowest: Money) {
+  require covers_every_week(plan, seed, endings), 1 <= week <= endings.size
+  require every index in 0..week - 1 { lowest < endings[index].worst.proceeds }
+  claim every earlier in 1..week { not can_fall_short(plan, seed, earlier, lowest + cent) }
+
+  prove every n in 0..plan.deck.losing_cards() + 1 {
+    if week_after(plan, n) < week { falling_short(plan, seed, lowest + cent, n) == 0 }
+  } by {
+    falls_short_of_more(
+      plan,
+      seed,
+      lowest + cent,
+      endings[week_after(plan, n) - 1].worst.proceeds,
+      n,
+    )
+  }
+}
+
 proof fn highest_of_all(plan: Plan, seed: Money, endings: [Ending], best: Ending) {
   require covers_every_week(plan, seed, endings), has_true_range(plan, seed, best)
   require every ending in endings { ending.best.proceeds <= best.best.proceeds }
@@ -152,6 +170,17 @@ proof fn counts_so_far(plan: Plan, seed: Money, amount: Money, end: Int) {
   if end > 0 {
     counts_so_far(plan, seed, amount, end - 1)
     falls_short_of_more(plan, seed, amount, amount, end - 1)
+  }
+}
+
+pub proof fn more_fall_short(plan: Plan, seed: Money, less: Money, more: Money) {
+  require less <= more
+  claim shuffles_below(plan, seed, less) <= shuffles_below(plan, seed, more)
+
+  prove every n in 0..plan.deck.losing_cards() + 1 {
+    falling_short(plan, seed, less, n) <= falling_short(plan, seed, more, n)
+  } by {
+    falls_short_of_more(plan, seed, less, more, n)
   }
 }
 

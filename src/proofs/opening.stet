@@ -55,17 +55,6 @@ proof fn same_proceeds(plan: Plan, bottom: Money, top: Money, seed: Money, weeks
   if weeks > 0 { same_proceeds(plan, bottom, top, seed, weeks - 1) }
 }
 
-proof fn more_fall_short(plan: Plan, seed: Money, less: Money, more: Money) {
-  require less <= more
-  claim shuffles_below(plan, seed, less) <= shuffles_below(plan, seed, more)
-
-  prove every n in 0..plan.deck.losing_cards() + 1 {
-    falling_short(plan, seed, less, n) <= falling_short(plan, seed, more, n)
-  } by {
-    falls_short_of_more(plan, seed, less, more, n)
-  }
-}
-
 proof fn certain_loss(plan: Plan, seed: Money) {
   require seed > most_takings
   claim not is_affordable(plan, seed)
