@@ -1,10 +1,17 @@
 # Notes
 
+## Open questions
+- Is it all right to refuse played weeks whose `expenses` add up to more than $90 quadrillion? The
+  ticket gives no such limit. But called-off weeks use no cards, so over 90,000 of them at a
+  trillion each would overflow the books. Such a plan exits with 1, and says why.
+
 ## Rules that must always hold
 1. On every course of the season, takings and seed money equal prizes, expenses and proceeds, to the
-   cent.
-2. A removed card never returns, so no consolation card pays twice.
-3. Somebody wins the jackpot by the final date: the odds of the ending weeks add up to exactly 1.
+   cent. In a season that's under way, that's real and forecast money together.
+2. A removed card never returns, so no consolation card pays twice. That includes the cards that
+   I've entered.
+3. Somebody wins the jackpot by the final date: the odds of the weeks that remain add up to
+   exactly 1.
 4. No season ends outside the reported range of proceeds, and both ends of it can happen.
 5. The suggested opening jackpot keeps the exact chance of an overall loss within my limit.
 6. No larger opening jackpot does, and I'm told that none is affordable only when that's so.
@@ -12,6 +19,9 @@
    the named week loses exactly that much.
 8. I'm told that I lose nothing only when no course makes a loss.
 9. A message about a mistake in my plan never gives its line twice.
+10. The forecast counts just the shuffles that begin with the cards I've entered.
+11. Entering a drawn week that took and spent just what was planned never widens the range of
+    proceeds.
 
 ## Other rules
 - The seed is the charity's own money, so a loss is proceeds below it. Breaking even isn't a loss.
@@ -35,3 +45,7 @@
 - If several weeks tie for the worst loss, or the worst or the best course, the earliest is shown.
 - A chance that would round to 0% or 100% is shown as <0.01% or >99.99%.
 - The average is rounded to the nearest cent, and half a cent goes to the even one.
+- A called-off week with `takings` or `prize` is a mistake even if the amount is 0.
+- A played week that pays nothing may have turned a blank, or a consolation card whose prize is 0.
+- A mistake that names a played week gives no line. A plan with several mistakes is told of one:
+  first any in its JSON or its amounts, then a missing `opening_jackpot`, then the earliest week.
