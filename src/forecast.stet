@@ -13,7 +13,7 @@ part proofs/forecast
 
 // A plan whose shuffles have been counted. That's the slow part, and serves every opening jackpot.
 pub type Season { pub readonly plan: Plan, shuffles: Shuffles }
-  claim @shuffles.deck == @plan.deck
+  claim @shuffles.deck == @plan.deck.face_down()
 
 // A season with one opening jackpot, its seed.
 pub type Forecast {
@@ -29,7 +29,7 @@ pub data Ending { week: Int, chance: Chance, worst: Books, best: Books }
 pub fn Season.new(plan: Plan) -> Season {
   claim result.plan == plan
 
-  Season { plan, shuffles: Shuffles(plan.deck) }
+  Season { plan, shuffles: Shuffles(plan.deck.face_down()) }
 }
 
 pub fn Season.forecast(self, seed: Money) -> Forecast {
@@ -51,7 +51,8 @@ pub fn Forecast.endings(self) -> List<Ending> {
 
   // Somebody wins by the final date: the odds add up to exactly 1.
   claim result.size <= @season.plan.dates.final_week()
-  claim result.sum(ending => ending.chance.ways.value()) == factorial(@season.plan.deck.cards)
+  claim result.sum(ending => ending.chance.ways.value())
+    == factorial(@season.plan.deck.face_down().size())
 
   endings = List.filled_by(@season.plan.latest_week(), index => @ending(index + 1))
   proof odds_add_up(@season.plan, endings)
@@ -69,7 +70,7 @@ fn Forecast.ending(self, week: Int) -> Ending {
   var count = Nat.zero()
   for misses in fewest_misses..most_misses + 1 {
     invariant count.value()
-      == range_list(fewest_misses, misses).sum(n => shuffles_with(plan.deck, n))
+      == range_list(fewest_misses, misses).sum(n => shuffles_with(plan.deck.face_down(), n))
 
     count = count.add(shuffles.count(misses))
   }
@@ -90,7 +91,7 @@ fn Forecast.ending(self, week: Int) -> Ending {
 // The chance that the proceeds are less than `amount`.
 pub fn Forecast.chance_below(self, amount: Money) -> Chance {
   claim result.ways.value() == shuffles_below(@season.plan, @seed, amount)
-  claim result.out_of.value() == factorial(@season.plan.deck.cards)
+  claim result.out_of.value() == factorial(@season.plan.deck.face_down().size())
 
   Season { plan, shuffles } = @season
   var count = Nat.zero()
@@ -171,7 +172,7 @@ pub fn Forecast.average(self) -> Money {
 
 pub spec fn has_true_odds(plan: Plan, ending: Ending) -> Bool {
   ending.chance.ways.value() == shuffles_ending_in(plan, ending.week)
-    and ending.chance.out_of.value() == factorial(plan.deck.cards)
+    and ending.chance.out_of.value() == factorial(plan.deck.face_down().size())
 }
 
 // No shuffle leaves proceeds of less than `amount`, and one leaves just that.
@@ -181,8 +182,8 @@ pub spec fn is_lowest(plan: Plan, seed: Money, amount: Money) -> Bool {
 
 // No shuffle leaves more than `amount`, and one leaves just that.
 pub spec fn is_highest(plan: Plan, seed: Money, amount: Money) -> Bool {
-  shuffles_below(plan, seed, amount) < factorial(plan.deck.cards)
-    and shuffles_below(plan, seed, amount + cent) == factorial(plan.deck.cards)
+  shuffles_below(plan, seed, amount) < factorial(plan.deck.face_down().size())
+    and shuffles_below(plan, seed, amount + cent) == factorial(plan.deck.face_down().size())
 }
 
 pub spec fn has_true_books(plan: Plan, seed: Money, ending: Ending) -> Bool {
@@ -221,7 +222,7 @@ pub spec fn can_fall_short(plan: Plan, seed: Money, week: Int, amount: Money) ->
 pub spec fn can_reach(plan: Plan, seed: Money, week: Int, amount: Money) -> Bool {
   any misses in 0..plan.deck.losing_cards() + 1 {
     week_after(plan, misses) == week
-      and falling_short(plan, seed, amount, misses) < shuffles_with(plan.deck, misses)
+      and falling_short(plan, seed, amount, misses) < shuffles_with(plan.deck.face_down(), misses)
   }
 }
 
@@ -235,7 +236,7 @@ pub spec fn shuffles_ending_in(plan: Plan, week: Int) -> Int {
 
 // How many of those have just this many misses.
 pub spec fn ending_in(plan: Plan, week: Int, misses: Int) -> Int {
-  if week_after(plan, misses) == week { shuffles_with(plan.deck, misses) } else { 0 }
+  if week_after(plan, misses) == week { shuffles_with(plan.deck.face_down(), misses) } else { 0 }
 }
 
 pub spec fn is_percentile(plan: Plan, seed: Money, amount: Money, percent: Percent) -> Bool {
@@ -244,7 +245,8 @@ pub spec fn is_percentile(plan: Plan, seed: Money, amount: Money, percent: Perce
 
 // No more than `percent` of shuffles leave proceeds of less than `amount`.
 pub spec fn seldom_below(plan: Plan, seed: Money, amount: Money, percent: Percent) -> Bool {
-  shuffles_below(plan, seed, amount) * whole <= factorial(plan.deck.cards) * percent.units
+  shuffles_below(plan, seed, amount) * whole
+    <= factorial(plan.deck.face_down().size()) * percent.units
 }
 
 // How many shuffles leave proceeds of less than `amount`.
@@ -256,5 +258,5 @@ pub spec fn shuffles_below(plan: Plan, seed: Money, amount: Money) -> Int {
 pub spec fn falling_short(plan: Plan, seed: Money, amount: Money, misses: Int) -> Int {
   opaque
   week = week_after(plan, misses)
-  shuffles_over(plan.deck, misses, proceeds_after(plan, seed, week) - amount)
+  shuffles_over(plan.deck.face_down(), misses, proceeds_after(plan, seed, week) - amount)
 }

@@ -33,6 +33,10 @@ pub data Deck {
 
 pub data Consolation { cards: CardCount, prize: Amount }
 
+// The cards that are face down. `prizes` has what each losing card pays.
+pub data Cards { jackpot_cards: CardCount, prizes: List<Amount> }
+  where jackpot_cards + prizes.size <= max_cards
+
 pub data Dates { first: time.Date, final: time.Date }
   where time.days_between(first, final) >= 0, "the final date is before the first",
     time.days_between(first, final) % 7 == 0,
@@ -84,6 +88,12 @@ pub fn Deck.prizes(self) -> List<Amount> {
 
   prizes
 }
+
+pub fn Deck.face_down(self) -> Cards { Cards { jackpot_cards: @jackpot_cards, prizes: @prizes() } }
+
+pub fn Cards.size(self) -> Int { @jackpot_cards + @prizes.size }
+
+pub fn Cards.losing_cards(self) -> Int { @prizes.size }
 
 // Weeks are numbered from 1.
 pub fn Dates.final_week(self) -> Int {

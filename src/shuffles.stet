@@ -5,14 +5,14 @@
 import big { Integer, Nat }
 import ./chance { Chance, quotient, times }
 import ./money { Amount, Money, cent }
-import ./plan { Deck }
+import ./plan { Cards }
 import ./tally { AnyAmount, Tally }
 
 part hands, proofs/hands, proofs/shuffles, proofs/turning
 
 // `counts` and `per_hand` are indexed by the number of misses.
 pub type Shuffles {
-  pub readonly deck: Deck,
+  pub readonly deck: Cards,
   hands: Hands,
   all_prizes: Money,
   counts: List<Nat>,
@@ -20,26 +20,26 @@ pub type Shuffles {
   pub readonly all: Nat,
 }
   claim @counts.size == @per_hand.size == @deck.losing_cards() + 1
-  claim @hands.prizes == @deck.prizes() and @all_prizes == @deck.prizes().sum()
+  claim @hands.prizes == @deck.prizes and @all_prizes == @deck.prizes.sum()
   claim every misses in 0..@counts.size { @counts[misses].value() == shuffles_with(@deck, misses) }
   claim every misses in 0..@per_hand.size {
     @per_hand[misses].value() == shuffles_per_hand(@deck, misses)
   }
-  claim @all.value() == factorial(@deck.cards)
+  claim @all.value() == factorial(@deck.size())
 
-pub fn Shuffles.new(deck: Deck) -> Shuffles {
+pub fn Shuffles.new(deck: Cards) -> Shuffles {
   claim result.deck == deck
 
-  orders = factorials(deck.cards)
+  orders = factorials(deck.size())
   per_hand = List.filled_by(deck.losing_cards() + 1, misses => {
-    times(orders[misses], deck.jackpot_cards).mul(orders[deck.cards - misses - 1])
+    times(orders[misses], deck.jackpot_cards).mul(orders[deck.size() - misses - 1])
   })
 
   hand_counts = binomials(deck.losing_cards())
   counts = List.filled_by(per_hand.size, misses => hand_counts[misses].mul(per_hand[misses]))
-  prizes = deck.prizes()
-  all_prizes = prizes.sum()
-  Shuffles { deck, hands: Hands(prizes), all_prizes, counts, per_hand, all: orders[deck.cards] }
+  hands = Hands(deck.prizes)
+  all_prizes = deck.prizes.sum()
+  Shuffles { deck, hands, all_prizes, counts, per_hand, all: orders[deck.size()] }
 }
 
 // How many shuffles have just this many misses.
@@ -81,7 +81,7 @@ pub fn Shuffles.consolation_cents(self) -> Integer {
 }
 
 pub fn Shuffles.chance_of(self, take count: Nat) -> Chance {
-  claim result.ways == old count and result.out_of.value() == factorial(@deck.cards)
+  claim result.ways == old count and result.out_of.value() == factorial(@deck.size())
 
   Chance { ways: count, out_of: @all }
 }
@@ -111,17 +111,17 @@ pub spec fn hands_over(prizes: [Amount], size: Int, amount: Money) -> Int {
 }
 
 // The hand comes first in any order, then any jackpot card, and then the rest in any order.
-pub spec fn shuffles_per_hand(deck: Deck, misses: Int) -> Int {
+pub spec fn shuffles_per_hand(deck: Cards, misses: Int) -> Int {
   claim result >= 1
 
-  factorial(misses) * deck.jackpot_cards * factorial(deck.cards - misses - 1)
+  factorial(misses) * deck.jackpot_cards * factorial(deck.size() - misses - 1)
 }
 
-pub spec fn shuffles_over(deck: Deck, misses: Int, amount: Money) -> Int {
-  hands_over(deck.prizes(), misses, amount) * shuffles_per_hand(deck, misses)
+pub spec fn shuffles_over(deck: Cards, misses: Int, amount: Money) -> Int {
+  hands_over(deck.prizes, misses, amount) * shuffles_per_hand(deck, misses)
 }
 
-pub spec fn shuffles_with(deck: Deck, misses: Int) -> Int {
+pub spec fn shuffles_with(deck: Cards, misses: Int) -> Int {
   choose(deck.losing_cards(), misses) * shuffles_per_hand(deck, misses)
 }
 
@@ -142,27 +142,27 @@ pub spec fn turn_cards(left: [Amount], jackpot_cards: Int, misses: Int, amount: 
 }
 
 // The formula counts just what turning the cards one at a time would.
-pub proof fn formula_is_the_game(deck: Deck, misses: Int, amount: Money) {
+pub proof fn formula_is_the_game(deck: Cards, misses: Int, amount: Money) {
   require misses >= 0
   claim shuffles_over(deck, misses, amount)
-    == turn_cards(deck.prizes(), deck.jackpot_cards, misses, amount)
+    == turn_cards(deck.prizes, deck.jackpot_cards, misses, amount)
 
-  turns_by_hands(deck.prizes(), deck.jackpot_cards, misses, amount)
+  turns_by_hands(deck.prizes, deck.jackpot_cards, misses, amount)
 }
 
 // Every shuffle with this many misses pays at least `amount` in consolation prizes.
-pub spec fn always_pays(deck: Deck, misses: Int, amount: Money) -> Bool {
+pub spec fn always_pays(deck: Cards, misses: Int, amount: Money) -> Bool {
   shuffles_over(deck, misses, amount - cent) == shuffles_with(deck, misses)
 }
 
-pub spec fn never_exceeds(deck: Deck, misses: Int, amount: Money) -> Bool {
+pub spec fn never_exceeds(deck: Cards, misses: Int, amount: Money) -> Bool {
   shuffles_over(deck, misses, amount) == 0
 }
 
 // The counts add up to all the orders of the deck, so no chance is lost or made up.
-pub proof fn every_shuffle_is_counted(deck: Deck) {
+pub proof fn every_shuffle_is_counted(deck: Cards) {
   claim range_list(0, deck.losing_cards() + 1).sum(n => shuffles_with(deck, n))
-    == factorial(deck.cards)
+    == factorial(deck.size())
 
   ended_or_still_going(deck, deck.losing_cards() + 1)
 }

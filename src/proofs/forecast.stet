@@ -9,7 +9,7 @@ proof fn misses_of_week(plan: Plan, week: Int, end: Int) {
       0
     } else {
       range_list(week - 1, if week == plan.latest_week() { end } else { week })
-        .sum(n => shuffles_with(plan.deck, n))
+        .sum(n => shuffles_with(plan.deck.face_down(), n))
     }
 
   if end > 0 { misses_of_week(plan, week, end - 1) }
@@ -21,10 +21,10 @@ proof fn odds_add_up(plan: Plan, endings: [Ending]) {
     ending.week == index + 1 and has_true_odds(plan, ending)
   }
 
-  claim endings.sum(ending => ending.chance.ways.value()) == factorial(plan.deck.cards)
+  claim endings.sum(ending => ending.chance.ways.value()) == factorial(plan.deck.face_down().size())
 
   odds_so_far(plan, endings, endings.size)
-  every_shuffle_is_counted(plan.deck)
+  every_shuffle_is_counted(plan.deck.face_down())
 }
 
 proof fn odds_so_far(plan: Plan, endings: [Ending], weeks: Int) {
@@ -35,7 +35,7 @@ proof fn odds_so_far(plan: Plan, endings: [Ending], weeks: Int) {
 
   claim endings[..weeks].sum(ending => ending.chance.ways.value())
     == range_list(0, if weeks == endings.size { plan.deck.losing_cards() + 1 } else { weeks })
-      .sum(n => shuffles_with(plan.deck, n))
+      .sum(n => shuffles_with(plan.deck.face_down(), n))
 
   if weeks > 0 {
     odds_so_far(plan, endings, weeks - 1)
@@ -58,27 +58,27 @@ proof fn range_of_week(
     (week_after(plan, n) == week) == (fewest <= n <= most)
   }
 
-  require always_pays(plan.deck, fewest, least_paid),
-    not always_pays(plan.deck, fewest, least_paid + cent)
-  require never_exceeds(plan.deck, most, most_paid),
-    not never_exceeds(plan.deck, most, most_paid - cent)
+  require always_pays(plan.deck.face_down(), fewest, least_paid),
+    not always_pays(plan.deck.face_down(), fewest, least_paid + cent)
+  require never_exceeds(plan.deck.face_down(), most, most_paid),
+    not never_exceeds(plan.deck.face_down(), most, most_paid - cent)
   claim is_lowest_in(plan, seed, week, proceeds_after(plan, seed, week) - most_paid)
   claim is_highest_in(plan, seed, week, proceeds_after(plan, seed, week) - least_paid)
 
   lowest = proceeds_after(plan, seed, week) - most_paid
   highest = proceeds_after(plan, seed, week) - least_paid
   prove every n in fewest..most + 1 { falling_short(plan, seed, lowest, n) == 0 } by {
-    more_misses_pay_more(plan.deck, n, most, most_paid)
+    more_misses_pay_more(plan.deck.face_down(), n, most, most_paid)
   }
 
   prove every n in fewest..most + 1 {
-    falling_short(plan, seed, highest + cent, n) == shuffles_with(plan.deck, n)
+    falling_short(plan, seed, highest + cent, n) == shuffles_with(plan.deck.face_down(), n)
   } by {
-    more_misses_pay_more(plan.deck, fewest, n, least_paid)
+    more_misses_pay_more(plan.deck.face_down(), fewest, n, least_paid)
   }
 
   prove falling_short(plan, seed, lowest + cent, most) > 0
-  prove falling_short(plan, seed, highest, fewest) < shuffles_with(plan.deck, fewest)
+  prove falling_short(plan, seed, highest, fewest) < shuffles_with(plan.deck.face_down(), fewest)
 }
 
 spec fn covers_every_week(plan: Plan, seed: Money, endings: [Ending]) -> Bool {
@@ -127,7 +127,7 @@ proof fn highest_of_all(plan: Plan, seed: Money, endings: [Ending], best: Ending
 
   highest = best.best.proceeds
   prove every n in 0..plan.deck.losing_cards() + 1 {
-    falling_short(plan, seed, highest + cent, n) == shuffles_with(plan.deck, n)
+    falling_short(plan, seed, highest + cent, n) == shuffles_with(plan.deck.face_down(), n)
   } by {
     falls_short_of_more(
       plan,
@@ -139,32 +139,34 @@ proof fn highest_of_all(plan: Plan, seed: Money, endings: [Ending], best: Ending
   }
 
   one_shuffle_counts(plan, seed, best.week, highest)
-  every_shuffle_is_counted(plan.deck)
+  every_shuffle_is_counted(plan.deck.face_down())
 }
 
 // What can happen in one week shows in the whole season's count.
 proof fn one_shuffle_counts(plan: Plan, seed: Money, week: Int, amount: Money) {
   claim if can_fall_short(plan, seed, week, amount) { shuffles_below(plan, seed, amount) > 0 }
   claim if can_reach(plan, seed, week, amount) {
-    shuffles_below(plan, seed, amount) < factorial(plan.deck.cards)
+    shuffles_below(plan, seed, amount) < factorial(plan.deck.face_down().size())
   }
 
   counts_so_far(plan, seed, amount, plan.deck.losing_cards() + 1)
-  every_shuffle_is_counted(plan.deck)
+  every_shuffle_is_counted(plan.deck.face_down())
 }
 
 proof fn counts_so_far(plan: Plan, seed: Money, amount: Money, end: Int) {
   require end >= 0
 
   spec short = range_list(0, end).sum(n => falling_short(plan, seed, amount, n))
-  spec all = range_list(0, end).sum(n => shuffles_with(plan.deck, n))
+  spec all = range_list(0, end).sum(n => shuffles_with(plan.deck.face_down(), n))
   claim 0 <= short <= all
   claim every n in 0..end {
     if falling_short(plan, seed, amount, n) > 0 { short > 0 }
   }
 
   claim every n in 0..end {
-    if falling_short(plan, seed, amount, n) < shuffles_with(plan.deck, n) { short < all }
+    if falling_short(plan, seed, amount, n) < shuffles_with(plan.deck.face_down(), n) {
+      short < all
+    }
   }
 
   if end > 0 {
@@ -189,8 +191,8 @@ pub proof fn falls_short_of_more(plan: Plan, seed: Money, less: Money, more: Mon
   claim 0
     <= falling_short(plan, seed, less, misses)
     <= falling_short(plan, seed, more, misses)
-    <= shuffles_with(plan.deck, misses)
+    <= shuffles_with(plan.deck.face_down(), misses)
 
   proceeds = proceeds_after(plan, seed, week_after(plan, misses))
-  fewer_shuffles_over(plan.deck, misses, proceeds - more, proceeds - less)
+  fewer_shuffles_over(plan.deck.face_down(), misses, proceeds - more, proceeds - less)
 }

@@ -60,14 +60,14 @@ proof fn certain_loss(plan: Plan, seed: Money) {
   claim not is_affordable(plan, seed)
 
   prove every n in 0..plan.deck.losing_cards() + 1 {
-    falling_short(plan, seed, seed, n) == shuffles_with(plan.deck, n)
+    falling_short(plan, seed, seed, n) == shuffles_with(plan.deck.face_down(), n)
   } by {
     weeks = min(n + 1, plan.dates.final_week())
     proceeds_are_bounded(plan, seed, weeks)
-    all_shuffles_over(plan.deck, n, proceeds_after(plan, seed, weeks) - seed)
+    all_shuffles_over(plan.deck.face_down(), n, proceeds_after(plan, seed, weeks) - seed)
   }
 
-  every_shuffle_is_counted(plan.deck)
+  every_shuffle_is_counted(plan.deck.face_down())
 }
 
 proof fn proceeds_are_bounded(plan: Plan, seed: Money, weeks: Int) {

@@ -2,11 +2,11 @@
 part of shuffles
 
 // Every hand pays more than a negative amount.
-pub proof fn all_shuffles_over(deck: Deck, misses: Int, amount: Money) {
+pub proof fn all_shuffles_over(deck: Cards, misses: Int, amount: Money) {
   require amount < 0
   claim shuffles_over(deck, misses, amount) == shuffles_with(deck, misses)
 
-  all_hands_over(deck.prizes(), misses, amount)
+  all_hands_over(deck.prizes, misses, amount)
 }
 
 proof fn all_hands_over(prizes: [Amount], size: Int, amount: Money) {
@@ -31,15 +31,15 @@ proof fn fewer_hands_over(prizes: [Amount], size: Int, less: Money, more: Money)
   }
 }
 
-pub proof fn fewer_shuffles_over(deck: Deck, misses: Int, less: Money, more: Money) {
+pub proof fn fewer_shuffles_over(deck: Cards, misses: Int, less: Money, more: Money) {
   require less <= more
   claim 0
     <= shuffles_over(deck, misses, more)
     <= shuffles_over(deck, misses, less)
     <= shuffles_with(deck, misses)
 
-  fewer_hands_over(deck.prizes(), misses, less, more)
-  at_most_all_hands(deck.prizes(), misses, less)
+  fewer_hands_over(deck.prizes, misses, less, more)
+  at_most_all_hands(deck.prizes, misses, less)
 }
 
 proof fn at_most_all_hands(prizes: [Amount], size: Int, amount: Money) {
@@ -47,7 +47,7 @@ proof fn at_most_all_hands(prizes: [Amount], size: Int, amount: Money) {
 }
 
 // Turning more cards never lowers the least that can be paid, or the most.
-pub proof fn more_misses_pay_more(deck: Deck, fewer: Int, more: Int, amount: Money) {
+pub proof fn more_misses_pay_more(deck: Cards, fewer: Int, more: Int, amount: Money) {
   require 0 <= fewer <= more <= deck.losing_cards()
   decreases more - fewer
   claim if always_pays(deck, fewer, amount) { always_pays(deck, more, amount) }
@@ -55,8 +55,8 @@ pub proof fn more_misses_pay_more(deck: Deck, fewer: Int, more: Int, amount: Mon
 
   if fewer < more {
     more_misses_pay_more(deck, fewer + 1, more, amount)
-    larger_hands_all_over(deck.prizes(), fewer, amount - cent)
-    smaller_hands_none_over(deck.prizes(), fewer, amount)
+    larger_hands_all_over(deck.prizes, fewer, amount - cent)
+    smaller_hands_none_over(deck.prizes, fewer, amount)
   }
 }
 
@@ -86,14 +86,14 @@ proof fn smaller_hands_none_over(prizes: [Amount], size: Int, amount: Money) {
 }
 
 // The shuffles that start with at least this many misses.
-spec fn still_going(deck: Deck, misses: Int) -> Int {
-  choose(deck.losing_cards(), misses) * factorial(misses) * factorial(deck.cards - misses)
+spec fn still_going(deck: Cards, misses: Int) -> Int {
+  choose(deck.losing_cards(), misses) * factorial(misses) * factorial(deck.size() - misses)
 }
 
-proof fn ended_or_still_going(deck: Deck, misses: Int) {
+proof fn ended_or_still_going(deck: Cards, misses: Int) {
   require 0 <= misses <= deck.losing_cards() + 1
   claim range_list(0, misses).sum(n => shuffles_with(deck, n)) + still_going(deck, misses)
-    == factorial(deck.cards)
+    == factorial(deck.size())
 
   if misses > 0 {
     ended_or_still_going(deck, misses - 1)
@@ -101,7 +101,7 @@ proof fn ended_or_still_going(deck: Deck, misses: Int) {
   }
 }
 
-proof fn next_card_wins_or_misses(deck: Deck, misses: Int) {
+proof fn next_card_wins_or_misses(deck: Cards, misses: Int) {
   require 0 <= misses <= deck.losing_cards()
   claim still_going(deck, misses) == shuffles_with(deck, misses) + still_going(deck, misses + 1)
 
