@@ -1,7 +1,7 @@
 // What the treasurer supplies. Each type's rules are tested as the plan is read.
 import json { Json }
 import time
-import ./money { Amount, Percent, Points }
+import ./money { Amount, Money, Percent, Points, max_amount }
 
 pub const max_cards = 1000
 
@@ -15,6 +15,7 @@ pub data Plan {
   takings: Tiers,
   opening_jackpot: Amount?,
   loss_limit_percent: LossLimit,
+  played: Played = [],
 }
 
 pub Plan is Json
@@ -59,6 +60,18 @@ pub type Tiers = List<Tier>
     every i in 1..it.size { it[i - 1].from_jackpot < it[i].from_jackpot },
     "each row's from_jackpot must be larger than the one before"
 
+// A week that's over, and that nobody won. ./played checks that it could have happened.
+pub data Entry { takings: Amount?, prize: Amount?, expenses: Amount?, called_off: Bool = false }
+
+// Called-off weeks use no cards, so the deck doesn't limit what they cost. This leaves just enough
+// of 64 bits for the rest of the longest season.
+const max_entered_expenses: Money = 90_000 * max_amount
+
+// There's an entry for each week from the first.
+pub type Played = List<Entry>
+  where it.sum(entry => i128((entry.expenses else 0).units)) <= max_entered_expenses.units,
+    "the expenses add up to more than $90 quadrillion, which is too much to count"
+
 pub fn Plan.parse(source: [u8]) -> Plan { json.decode_strict<Plan>(source) }
 
 // The most cards that can be turned without finding a jackpot card.
@@ -94,6 +107,8 @@ pub fn Deck.face_down(self) -> Cards { Cards { jackpot_cards: @jackpot_cards, pr
 pub fn Cards.size(self) -> Int { @jackpot_cards + @prizes.size }
 
 pub fn Cards.losing_cards(self) -> Int { @prizes.size }
+
+pub fn Entry.card_paid(self) -> Amount { @prize else 0 }
 
 // Weeks are numbered from 1.
 pub fn Dates.final_week(self) -> Int {

@@ -91,5 +91,21 @@ test "what's left out is one jackpot card, and no other prizes or expenses" {
   expect plan.deck == Deck { cards: 52, jackpot_cards: 1, consolation: [] }
   expect plan.shares == Shares { jackpot_percent: 50, raffle_winner_percent: 0, fee_percent: 0 }
   expect plan.expenses == Expenses { setup: 0, weekly: 0 }
-  expect plan.opening_jackpot is none
+  expect plan.opening_jackpot is none and plan.played.is_empty()
+}
+
+fn entry_refusal(entry: Str) -> Text {
+  refusal(`"loss_limit_percent"`, "\"played\": [{entry}], \"loss_limit_percent\"")
+}
+
+test "a played week's amounts have the usual limits" {
+  name = each("takings", "prize", "expenses")
+  expect entry_refusal("\{\"{name}\": 1000000000000}") == "accepted"
+  expect entry_refusal("\{\"{name}\": {each("-0.01", "1000000000000.01")}}")
+    == "played[0].{name}: must be from 0 to a trillion"
+  expect entry_refusal("\{\"{name}\": 0.001}").starts_with("played[0].{name}: ")
+}
+
+test "a misspelled prize isn't taken for no prize" {
+  expect entry_refusal(`{ "takings": 1, "price": 50 }`).starts_with("played[0].price: ")
 }

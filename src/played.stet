@@ -1,0 +1,45 @@
+// Checks the weeks that have been played, and takes their cards out of the deck.
+import ./money { Amount, dollars }
+import ./plan { Cards, Plan }
+
+pub type Mistake = no_opening_jackpot | in_week(week: Int, Fault)
+
+pub type Fault = too_late | no_takings | called_off_takings | called_off_prize | no_card(Amount)
+
+// The cards that are still face down. It fails with the earliest mistake, if there is one.
+pub fn check_played(plan: Plan) -> Cards {
+  if not plan.played.is_empty() and plan.opening_jackpot is none { fail Mistake.no_opening_jackpot }
+
+  var prizes = plan.deck.prizes()
+  for at, entry in plan.played {
+    week = at + 1
+    if week >= plan.dates.final_week() { fail Mistake.in_week(week, :too_late) }
+    if entry.called_off {
+      if entry.takings is not none { fail Mistake.in_week(week, :called_off_takings) }
+      if entry.prize is not none { fail Mistake.in_week(week, :called_off_prize) }
+    } else {
+      if entry.takings is none { fail Mistake.in_week(week, :no_takings) }
+      paid = entry.card_paid()
+      prizes.remove(prizes.find(paid) else fail Mistake.in_week(week, :no_card(paid)))
+    }
+  }
+
+  Cards { jackpot_cards: plan.deck.jackpot_cards, prizes }
+}
+
+pub fn Mistake.message(self) -> Text {
+  match self {
+    :no_opening_jackpot => "opening_jackpot: is needed once weeks have been played"
+    :in_week(week, fault) => "played: week {week} {fault.message()}"
+  }
+}
+
+fn Fault.message(self) -> Text {
+  match self {
+    :too_late => "can't be entered, since it's the final week, and that night ends the season"
+    :no_takings => "needs its takings, unless it was called off"
+    :called_off_takings => "was called off, so it can't have takings"
+    :called_off_prize => "was called off, so it can't have a prize"
+    :no_card(prize) => "turns a losing card that pays {dollars(prize)}, but the deck has none left"
+  }
+}
