@@ -31,3 +31,30 @@ test "the books stop at the final date, or when the deck runs out" {
   expect weekly_books(Plan.parse(example), 0).size == 1 + 16
   expect weekly_books(Plan.parse(example.replace("54", "12")), 0).size == 1 + 12
 }
+
+test "played weeks go in as they were, and the next week follows the real jackpot" {
+  played: List<Entry> = [
+    Entry { takings: 712 },
+    Entry { takings: 655.55, prize: 250, expenses: 85 },
+    Entry { called_off: true },
+    Entry { called_off: true, expenses: 15 },
+  ]
+  weeks = weekly_books(Plan { ..Plan.parse(example), played }, 500)
+  expect weeks[1..6].map(books => books.jackpot) == [784.80, 1047.02, 1047.02, 1047.02, 1407.02]
+  expect weeks[1..6].map(books => books.proceeds) == [-71.80, -95.40, -95.40, -110.40, 257.10]
+  expect weeks[5] == Books {
+    seed: 500,
+    takings: 2267.55,
+    jackpot: 1407.02,
+    raffle_prizes: 226.75,
+    consolation_prizes: 250,
+    expenses: 626.68,
+    proceeds: 257.10,
+  }
+}
+
+test "a called-off week makes the deck last longer, but doesn't move the final date" {
+  played: List<Entry> = [Entry { called_off: true }, Entry { takings: 600 }]
+  expect weekly_books(Plan { ..Plan.parse(example), played }, 0).size == 1 + 16
+  expect weekly_books(Plan { ..Plan.parse(example.replace("54", "12")), played }, 0).size == 1 + 13
+}

@@ -61,7 +61,12 @@ pub type Tiers = List<Tier>
     "each row's from_jackpot must be larger than the one before"
 
 // A week that's over, and that nobody won. ./played checks that it could have happened.
-pub data Entry { takings: Amount?, prize: Amount?, expenses: Amount?, called_off: Bool = false }
+pub data Entry {
+  takings: Amount? = none,
+  prize: Amount? = none,
+  expenses: Amount? = none,
+  called_off: Bool = false,
+}
 
 // Called-off weeks use no cards, so the deck doesn't limit what they cost. This leaves just enough
 // of 64 bits for the rest of the longest season.
@@ -108,6 +113,8 @@ pub fn Cards.size(self) -> Int { @jackpot_cards + @prizes.size }
 
 pub fn Cards.losing_cards(self) -> Int { @prizes.size }
 
+pub fn Entry.taken(self) -> Amount { @takings else 0 }
+
 pub fn Entry.card_paid(self) -> Amount { @prize else 0 }
 
 // Weeks are numbered from 1.
@@ -136,5 +143,8 @@ pub fn Plan.ending_week(self, misses: Size) -> Int {
   min(misses + 1, @dates.final_week())
 }
 
-// This is before the final week if the deck runs out of losing cards first.
-pub fn Plan.latest_week(self) -> Int { @ending_week(@deck.losing_cards()) }
+// This is before the final week if the deck runs out of losing cards first. Each week that was
+// called off makes them last a week longer.
+pub fn Plan.latest_week(self) -> Int {
+  min(@deck.losing_cards() + @played.count(entry => entry.called_off) + 1, @dates.final_week())
+}
