@@ -3,7 +3,8 @@ import big { Integer, Nat }
 import ./books { Books, are_books_after, follows_plan, proceeds_after, weekly_books }
 import ./chance { Chance }
 import ./money { Money, Percent, cent, whole }
-import ./plan { Plan }
+import ./plan { Cards, Plan }
+import ./played { cards_left, check_played }
 import ./shuffles {
   Shuffles, always_pays, fewer_shuffles_over, more_misses_pay_more, never_exceeds,
   every_shuffle_is_counted, factorial, shuffles_over, shuffles_with,
@@ -11,9 +12,10 @@ import ./shuffles {
 
 part proofs/forecast
 
-// A plan whose shuffles have been counted. That's the slow part, and serves every opening jackpot.
+// A plan whose remaining shuffles have been counted. That's the slow part, and serves every opening
+// jackpot.
 pub type Season { pub readonly plan: Plan, shuffles: Shuffles }
-  claim @shuffles.deck == @plan.deck.face_down()
+  claim @shuffles.deck == cards_left(@plan)
 
 // A season with one opening jackpot, its seed.
 pub type Forecast {
@@ -27,10 +29,12 @@ pub type Forecast {
 pub data Ending { week: Int, chance: Chance, worst: Books, best: Books }
 
 pub fn Season.new(plan: Plan) -> Season {
-  claim result.plan == plan
+  claim if succeeds { result.plan == plan }
 
-  Season { plan, shuffles: Shuffles(plan.deck.face_down()) }
+  Season { plan, shuffles: Shuffles(check_played(plan)) }
 }
+
+pub fn Season.cards_left(self) -> read Cards { @shuffles.deck }
 
 pub fn Season.forecast(self, seed: Money) -> Forecast {
   require seed >= 0
@@ -39,10 +43,11 @@ pub fn Season.forecast(self, seed: Money) -> Forecast {
   Forecast { season: self, seed, weeks: weekly_books(@plan, seed) }
 }
 
+// There's one for each week from the next draw on.
 pub fn Forecast.endings(self) -> List<Ending> {
-  claim result.size == @season.plan.latest_week()
+  claim @season.plan.played.size + result.size == @season.plan.latest_week()
   claim every index, ending in result {
-    ending.week == index + 1 and has_true_odds(@season.plan, ending)
+    ending.week == @season.plan.next_week() + index and has_true_odds(@season.plan, ending)
   }
 
   claim every ending in result {
@@ -50,32 +55,33 @@ pub fn Forecast.endings(self) -> List<Ending> {
   }
 
   // Somebody wins by the final date: the odds add up to exactly 1.
-  claim result.size <= @season.plan.dates.final_week()
+  claim @season.plan.played.size + result.size <= @season.plan.dates.final_week()
   claim result.sum(ending => ending.chance.ways.value())
-    == factorial(@season.plan.deck.face_down().size())
+    == factorial(cards_left(@season.plan).size())
 
-  endings = List.filled_by(@season.plan.latest_week(), index => @ending(index + 1))
+  next = @season.plan.next_week()
+  endings = List.filled_by(@weeks.size - next, index => @ending(next + index))
   proof odds_add_up(@season.plan, endings)
   endings
 }
 
 fn Forecast.ending(self, week: Int) -> Ending {
-  require 1 <= week <= @season.plan.latest_week()
+  require @season.plan.next_week() <= week < @weeks.size
   claim result.week == week and has_true_odds(@season.plan, result)
   claim has_true_range(@season.plan, @seed, result) and has_true_books(@season.plan, @seed, result)
 
   Season { plan, shuffles } = @season
-  fewest_misses = week - 1
-  most_misses = if week == plan.latest_week() { plan.deck.losing_cards() } else { fewest_misses }
+  fewest_misses = week - plan.next_week()
+  most_misses = if week == @weeks.size - 1 { shuffles.deck.losing_cards() } else { fewest_misses }
   var count = Nat.zero()
   for misses in fewest_misses..most_misses + 1 {
     invariant count.value()
-      == range_list(fewest_misses, misses).sum(n => shuffles_with(plan.deck.face_down(), n))
+      == range_list(fewest_misses, misses).sum(n => shuffles_with(cards_left(plan), n))
 
     count = count.add(shuffles.count(misses))
   }
 
-  proof misses_of_week(plan, week, plan.deck.losing_cards() + 1)
+  proof misses_of_week(plan, week, cards_left(plan).losing_cards() + 1)
 
   (least_paid, _) = shuffles.consolation_range(fewest_misses)
   (_, most_paid) = shuffles.consolation_range(most_misses)
@@ -91,11 +97,11 @@ fn Forecast.ending(self, week: Int) -> Ending {
 // The chance that the proceeds are less than `amount`.
 pub fn Forecast.chance_below(self, amount: Money) -> Chance {
   claim result.ways.value() == shuffles_below(@season.plan, @seed, amount)
-  claim result.out_of.value() == factorial(@season.plan.deck.face_down().size())
+  claim result.out_of.value() == factorial(cards_left(@season.plan).size())
 
   Season { plan, shuffles } = @season
   var count = Nat.zero()
-  for misses in 0..plan.deck.losing_cards() + 1 {
+  for misses in 0..shuffles.deck.losing_cards() + 1 {
     invariant count.value() == range_list(0, misses).sum(n => falling_short(plan, @seed, amount, n))
 
     to_spare = @weeks[plan.ending_week(misses)].proceeds - amount
@@ -114,7 +120,7 @@ pub fn Forecast.worst_ending(self) -> Ending {
   claim has_true_range(@season.plan, @seed, result) and has_true_books(@season.plan, @seed, result)
 
   endings = @endings()
-  worst = endings.min_by(ending => ending.worst.proceeds) else panic("a season has a first week")
+  worst = endings.min_by(ending => ending.worst.proceeds) else panic("a season has a next week")
   proof lowest_of_all(@season.plan, @seed, endings, worst)
   proof none_sooner(@season.plan, @seed, endings, worst.week, worst.worst.proceeds)
   worst
@@ -125,7 +131,7 @@ pub fn Forecast.best_ending(self) -> Ending {
   claim has_true_range(@season.plan, @seed, result) and has_true_books(@season.plan, @seed, result)
 
   endings = @endings()
-  best = endings.min_by(ending => -ending.best.proceeds) else panic("a season has a first week")
+  best = endings.min_by(ending => -ending.best.proceeds) else panic("a season has a next week")
   proof highest_of_all(@season.plan, @seed, endings, best)
   best
 }
@@ -160,7 +166,7 @@ pub fn Forecast.percentile_between(self, least: Money, most: Money, percent: Per
 pub fn Forecast.average(self) -> Money {
   Season { plan, shuffles } = @season
   var cents = Integer.from_int(0)
-  for misses in 0..=plan.deck.losing_cards() {
+  for misses in 0..=shuffles.deck.losing_cards() {
     before_consolation = @weeks[plan.ending_week(misses)].proceeds
     cents = cents.add(shuffles.count(misses).to_integer().mul_int(before_consolation.units))
   }
@@ -172,7 +178,7 @@ pub fn Forecast.average(self) -> Money {
 
 pub spec fn has_true_odds(plan: Plan, ending: Ending) -> Bool {
   ending.chance.ways.value() == shuffles_ending_in(plan, ending.week)
-    and ending.chance.out_of.value() == factorial(plan.deck.face_down().size())
+    and ending.chance.out_of.value() == factorial(cards_left(plan).size())
 }
 
 // No shuffle leaves proceeds of less than `amount`, and one leaves just that.
@@ -182,8 +188,8 @@ pub spec fn is_lowest(plan: Plan, seed: Money, amount: Money) -> Bool {
 
 // No shuffle leaves more than `amount`, and one leaves just that.
 pub spec fn is_highest(plan: Plan, seed: Money, amount: Money) -> Bool {
-  shuffles_below(plan, seed, amount) < factorial(plan.deck.face_down().size())
-    and shuffles_below(plan, seed, amount + cent) == factorial(plan.deck.face_down().size())
+  shuffles_below(plan, seed, amount) < factorial(cards_left(plan).size())
+    and shuffles_below(plan, seed, amount + cent) == factorial(cards_left(plan).size())
 }
 
 pub spec fn has_true_books(plan: Plan, seed: Money, ending: Ending) -> Bool {
@@ -213,30 +219,32 @@ pub spec fn is_highest_in(plan: Plan, seed: Money, week: Int, amount: Money) -> 
 
 // Some shuffle ends the season in this week, with proceeds of less than `amount`.
 pub spec fn can_fall_short(plan: Plan, seed: Money, week: Int, amount: Money) -> Bool {
-  any misses in 0..plan.deck.losing_cards() + 1 {
+  any misses in 0..cards_left(plan).losing_cards() + 1 {
     week_after(plan, misses) == week and falling_short(plan, seed, amount, misses) > 0
   }
 }
 
 // Some shuffle ends it in this week with `amount` or more.
 pub spec fn can_reach(plan: Plan, seed: Money, week: Int, amount: Money) -> Bool {
-  any misses in 0..plan.deck.losing_cards() + 1 {
+  any misses in 0..cards_left(plan).losing_cards() + 1 {
     week_after(plan, misses) == week
-      and falling_short(plan, seed, amount, misses) < shuffles_with(plan.deck.face_down(), misses)
+      and falling_short(plan, seed, amount, misses) < shuffles_with(cards_left(plan), misses)
   }
 }
 
-// The week that the season ends in, after this many misses.
-pub spec fn week_after(plan: Plan, misses: Int) -> Int { min(misses + 1, plan.dates.final_week()) }
+// The week that the season ends in, after this many more misses.
+pub spec fn week_after(plan: Plan, misses: Int) -> Int {
+  min(plan.played.size + misses + 1, plan.dates.final_week())
+}
 
 // How many shuffles end the season in this week.
 pub spec fn shuffles_ending_in(plan: Plan, week: Int) -> Int {
-  range_list(0, plan.deck.losing_cards() + 1).sum(n => ending_in(plan, week, n))
+  range_list(0, cards_left(plan).losing_cards() + 1).sum(n => ending_in(plan, week, n))
 }
 
 // How many of those have just this many misses.
 pub spec fn ending_in(plan: Plan, week: Int, misses: Int) -> Int {
-  if week_after(plan, misses) == week { shuffles_with(plan.deck.face_down(), misses) } else { 0 }
+  if week_after(plan, misses) == week { shuffles_with(cards_left(plan), misses) } else { 0 }
 }
 
 pub spec fn is_percentile(plan: Plan, seed: Money, amount: Money, percent: Percent) -> Bool {
@@ -245,18 +253,17 @@ pub spec fn is_percentile(plan: Plan, seed: Money, amount: Money, percent: Perce
 
 // No more than `percent` of shuffles leave proceeds of less than `amount`.
 pub spec fn seldom_below(plan: Plan, seed: Money, amount: Money, percent: Percent) -> Bool {
-  shuffles_below(plan, seed, amount) * whole
-    <= factorial(plan.deck.face_down().size()) * percent.units
+  shuffles_below(plan, seed, amount) * whole <= factorial(cards_left(plan).size()) * percent.units
 }
 
 // How many shuffles leave proceeds of less than `amount`.
 pub spec fn shuffles_below(plan: Plan, seed: Money, amount: Money) -> Int {
-  range_list(0, plan.deck.losing_cards() + 1).sum(n => falling_short(plan, seed, amount, n))
+  range_list(0, cards_left(plan).losing_cards() + 1).sum(n => falling_short(plan, seed, amount, n))
 }
 
 // How many of those have just this many misses.
 pub spec fn falling_short(plan: Plan, seed: Money, amount: Money, misses: Int) -> Int {
   opaque
   week = week_after(plan, misses)
-  shuffles_over(plan.deck.face_down(), misses, proceeds_after(plan, seed, week) - amount)
+  shuffles_over(cards_left(plan), misses, proceeds_after(plan, seed, week) - amount)
 }

@@ -1,5 +1,6 @@
 import ./games { SmallGame, Takings, plan_for }
 import ./model { Course, Game, how_often }
+import ./plan { Entry }
 
 // Whether this is exactly `count` of the game's shuffles.
 fn Chance.is_exactly(self, count: Nat, game: Game) -> Bool {
@@ -110,4 +111,22 @@ test "an average that falls on half a cent goes to the even cent" {
 
   season = Season(plan_for(game))
   expect season.forecast(0).average().units == average
+}
+
+const example: [u8] = embed "../examples/queen-of-hearts.json"
+
+test "the forecast starts at the next draw, without the cards that were turned" {
+  played: List<Entry> = [
+    Entry { takings: 712 },
+    Entry { takings: 655.55, prize: 250, expenses: 85 },
+    Entry { called_off: true },
+  ]
+  season = Season(Plan { ..Plan.parse(example), played })
+  forecast = season.forecast(500)
+  endings = forecast.endings()
+  expect endings.map(ending => ending.week) == List.filled_by(13, index => 4 + index)
+  expect endings[0].chance.fraction() == "1/52" and endings[12].chance.fraction() == "10/13"
+  expect endings[12].worst.consolation_prizes == 1000 and endings[12].best.consolation_prizes == 250
+  expect forecast.chance_of_loss().fraction() == "1/51"
+  expect forecast.average() == 8103.93
 }

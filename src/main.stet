@@ -56,7 +56,7 @@ fn main() -> u8 {
   }
 
   plan = Plan.parse(source) catch e { return complain(:invalid_plan, describe_mistake(source, e)) }
-  text = report.write(plan)
+  text = report.write(plan) catch e { return complain(:invalid_plan, e.message()) }
 
   // A buffered print would end the program silently if the reader of a pipe has gone.
   io.write_stdout(text) catch e {

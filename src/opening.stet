@@ -8,6 +8,7 @@ import ./books { jackpot_after, proceeds_after, tier_at, tier_for }
 import ./forecast { Forecast, Season, falling_short, more_fall_short, seldom_below, shuffles_below }
 import ./money { Amount, Money, cent, max_amount }
 import ./plan { Plan, Tiers, max_cards }
+import ./played { cards_left }
 import ./shuffles { all_shuffles_over, every_shuffle_is_counted, factorial, shuffles_with }
 
 part proofs/opening

@@ -135,12 +135,14 @@ pub fn Dates.of_week(self, week: Int) -> time.Date {
   @first.plus_days(7 * (week - 1)) else panic("a day between two dates is a date")
 }
 
-// The week that the season ends in, if this many cards are turned before a jackpot card. One is
-// turned each week until the final one, when the drawing goes on.
+pub fn Plan.next_week(self) -> Int { @played.size + 1 }
+
+// The week that the season ends in, if this many more cards are turned before a jackpot card. One
+// is turned each week until the final one, when the drawing goes on.
 pub fn Plan.ending_week(self, misses: Size) -> Int {
   claim 1 <= result <= @dates.final_week()
 
-  min(misses + 1, @dates.final_week())
+  min(@next_week() + misses, @dates.final_week())
 }
 
 // This is before the final week if the deck runs out of losing cards first. Each week that was

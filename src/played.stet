@@ -43,3 +43,23 @@ fn Fault.message(self) -> Text {
     :no_card(prize) => "turns a losing card that pays {dollars(prize)}, but the deck has none left"
   }
 }
+
+// The same rules as formulas, for claims.
+
+pub spec fn cards_left(plan: Plan) -> Cards {
+  Cards { jackpot_cards: plan.deck.jackpot_cards, prizes: prizes_left(plan, plan.played.size) }
+}
+
+// What the losing cards pay that are still face down after this many of the played weeks.
+spec fn prizes_left(plan: Plan, weeks: Int) -> [Amount] {
+  claim result.size <= plan.deck.losing_cards()
+
+  if weeks <= 0 { return plan.deck.prizes() }
+  before = prizes_left(plan, weeks - 1)
+  entry = plan.played.get(weeks - 1) else return before
+  if not entry.called_off and before.find(entry.prize else 0) is some(at) {
+    before.without(at)
+  } else {
+    before
+  }
+}

@@ -20,11 +20,14 @@ pub fn write(plan: Plan) -> Text {
   claim before ending_weeks(forecast) { is_for(forecast, plan) }
 
   season = Season(plan)
-  suggested = largest_affordable(season)
+
+  // Once a week has been played, the seed is spent and there's nothing to suggest.
+  is_under_way = not plan.played.is_empty()
+  suggested = if is_under_way { none } else { largest_affordable(season) }
   forecast = season.forecast(seed_to_report(plan, suggested))
   sections = [
     heading(plan),
-    suggestion(season, suggested),
+    if is_under_way { so_far(forecast) } else { suggestion(season, suggested) },
     proceeds(forecast),
     extremes(forecast),
     ending_weeks(forecast),
@@ -56,6 +59,17 @@ fn heading(plan: Plan) -> Text {
     A deck of {deck.cards.with_commas()}, with {jackpot_cards} and {consolation_cards}.
     The first draw is on {plan.dates.first}.
     On {plan.dates.final} (week {plan.dates.final_week()}), drawing continues until someone wins.
+
+    """
+}
+
+fn so_far(forecast: Forecast) -> Text {
+  plan = forecast.season.plan
+  left = forecast.season.cards_left()
+  """
+    THE SEASON SO FAR
+    The deck now has {left.size().with_noun("card")}, and {dollars(left.prizes.sum())} of consolation prizes.
+    The next draw is on {plan.dates.of_week(plan.next_week())} (week {plan.next_week()}).
 
     """
 }

@@ -3,13 +3,13 @@ part of forecast
 
 // Each week but the latest has one number of misses, and the latest has all that are left.
 proof fn misses_of_week(plan: Plan, week: Int, end: Int) {
-  require 1 <= week <= plan.latest_week(), 0 <= end <= plan.deck.losing_cards() + 1
+  require 1 <= week <= plan.latest_week(), 0 <= end <= cards_left(plan).losing_cards() + 1
   claim range_list(0, end).sum(n => ending_in(plan, week, n))
     == if end < week {
       0
     } else {
       range_list(week - 1, if week == plan.latest_week() { end } else { week })
-        .sum(n => shuffles_with(plan.deck.face_down(), n))
+        .sum(n => shuffles_with(cards_left(plan), n))
     }
 
   if end > 0 { misses_of_week(plan, week, end - 1) }
@@ -21,10 +21,10 @@ proof fn odds_add_up(plan: Plan, endings: [Ending]) {
     ending.week == index + 1 and has_true_odds(plan, ending)
   }
 
-  claim endings.sum(ending => ending.chance.ways.value()) == factorial(plan.deck.face_down().size())
+  claim endings.sum(ending => ending.chance.ways.value()) == factorial(cards_left(plan).size())
 
   odds_so_far(plan, endings, endings.size)
-  every_shuffle_is_counted(plan.deck.face_down())
+  every_shuffle_is_counted(cards_left(plan))
 }
 
 proof fn odds_so_far(plan: Plan, endings: [Ending], weeks: Int) {
@@ -34,12 +34,14 @@ proof fn odds_so_far(plan: Plan, endings: [Ending], weeks: Int) {
   }
 
   claim endings[..weeks].sum(ending => ending.chance.ways.value())
-    == range_list(0, if weeks == endings.size { plan.deck.losing_cards() + 1 } else { weeks })
-      .sum(n => shuffles_with(plan.deck.face_down(), n))
+    == range_list(
+      0,
+      if weeks == endings.size { cards_left(plan).losing_cards() + 1 } else { weeks },
+    ).sum(n => shuffles_with(cards_left(plan), n))
 
   if weeks > 0 {
     odds_so_far(plan, endings, weeks - 1)
-    misses_of_week(plan, weeks, plan.deck.losing_cards() + 1)
+    misses_of_week(plan, weeks, cards_left(plan).losing_cards() + 1)
   }
 }
 
@@ -53,32 +55,32 @@ proof fn range_of_week(
   least_paid: Money,
   most_paid: Money,
 ) {
-  require 0 <= fewest <= most <= plan.deck.losing_cards()
-  require every n in 0..plan.deck.losing_cards() + 1 {
+  require 0 <= fewest <= most <= cards_left(plan).losing_cards()
+  require every n in 0..cards_left(plan).losing_cards() + 1 {
     (week_after(plan, n) == week) == (fewest <= n <= most)
   }
 
-  require always_pays(plan.deck.face_down(), fewest, least_paid),
-    not always_pays(plan.deck.face_down(), fewest, least_paid + cent)
-  require never_exceeds(plan.deck.face_down(), most, most_paid),
-    not never_exceeds(plan.deck.face_down(), most, most_paid - cent)
+  require always_pays(cards_left(plan), fewest, least_paid),
+    not always_pays(cards_left(plan), fewest, least_paid + cent)
+  require never_exceeds(cards_left(plan), most, most_paid),
+    not never_exceeds(cards_left(plan), most, most_paid - cent)
   claim is_lowest_in(plan, seed, week, proceeds_after(plan, seed, week) - most_paid)
   claim is_highest_in(plan, seed, week, proceeds_after(plan, seed, week) - least_paid)
 
   lowest = proceeds_after(plan, seed, week) - most_paid
   highest = proceeds_after(plan, seed, week) - least_paid
   prove every n in fewest..most + 1 { falling_short(plan, seed, lowest, n) == 0 } by {
-    more_misses_pay_more(plan.deck.face_down(), n, most, most_paid)
+    more_misses_pay_more(cards_left(plan), n, most, most_paid)
   }
 
   prove every n in fewest..most + 1 {
-    falling_short(plan, seed, highest + cent, n) == shuffles_with(plan.deck.face_down(), n)
+    falling_short(plan, seed, highest + cent, n) == shuffles_with(cards_left(plan), n)
   } by {
-    more_misses_pay_more(plan.deck.face_down(), fewest, n, least_paid)
+    more_misses_pay_more(cards_left(plan), fewest, n, least_paid)
   }
 
   prove falling_short(plan, seed, lowest + cent, most) > 0
-  prove falling_short(plan, seed, highest, fewest) < shuffles_with(plan.deck.face_down(), fewest)
+  prove falling_short(plan, seed, highest, fewest) < shuffles_with(cards_left(plan), fewest)
 }
 
 spec fn covers_every_week(plan: Plan, seed: Money, endings: [Ending]) -> Bool {
@@ -93,7 +95,7 @@ proof fn lowest_of_all(plan: Plan, seed: Money, endings: [Ending], worst: Ending
   claim is_lowest(plan, seed, worst.worst.proceeds)
 
   lowest = worst.worst.proceeds
-  prove every n in 0..plan.deck.losing_cards() + 1 {
+  prove every n in 0..cards_left(plan).losing_cards() + 1 {
     falling_short(plan, seed, lowest, n) == 0
   } by {
     falls_short_of_more(plan, seed, lowest, endings[week_after(plan, n) - 1].worst.proceeds, n)
@@ -107,7 +109,7 @@ proof fn none_sooner(plan: Plan, seed: Money, endings: [Ending], week: Int, lowe
   require every index in 0..week - 1 { lowest < endings[index].worst.proceeds }
   claim every earlier in 1..week { not can_fall_short(plan, seed, earlier, lowest + cent) }
 
-  prove every n in 0..plan.deck.losing_cards() + 1 {
+  prove every n in 0..cards_left(plan).losing_cards() + 1 {
     if week_after(plan, n) < week { falling_short(plan, seed, lowest + cent, n) == 0 }
   } by {
     falls_short_of_more(
@@ -126,8 +128,8 @@ proof fn highest_of_all(plan: Plan, seed: Money, endings: [Ending], best: Ending
   claim is_highest(plan, seed, best.best.proceeds)
 
   highest = best.best.proceeds
-  prove every n in 0..plan.deck.losing_cards() + 1 {
-    falling_short(plan, seed, highest + cent, n) == shuffles_with(plan.deck.face_down(), n)
+  prove every n in 0..cards_left(plan).losing_cards() + 1 {
+    falling_short(plan, seed, highest + cent, n) == shuffles_with(cards_left(plan), n)
   } by {
     falls_short_of_more(
       plan,
@@ -139,34 +141,32 @@ proof fn highest_of_all(plan: Plan, seed: Money, endings: [Ending], best: Ending
   }
 
   one_shuffle_counts(plan, seed, best.week, highest)
-  every_shuffle_is_counted(plan.deck.face_down())
+  every_shuffle_is_counted(cards_left(plan))
 }
 
 // What can happen in one week shows in the whole season's count.
 proof fn one_shuffle_counts(plan: Plan, seed: Money, week: Int, amount: Money) {
   claim if can_fall_short(plan, seed, week, amount) { shuffles_below(plan, seed, amount) > 0 }
   claim if can_reach(plan, seed, week, amount) {
-    shuffles_below(plan, seed, amount) < factorial(plan.deck.face_down().size())
+    shuffles_below(plan, seed, amount) < factorial(cards_left(plan).size())
   }
 
-  counts_so_far(plan, seed, amount, plan.deck.losing_cards() + 1)
-  every_shuffle_is_counted(plan.deck.face_down())
+  counts_so_far(plan, seed, amount, cards_left(plan).losing_cards() + 1)
+  every_shuffle_is_counted(cards_left(plan))
 }
 
 proof fn counts_so_far(plan: Plan, seed: Money, amount: Money, end: Int) {
   require end >= 0
 
   spec short = range_list(0, end).sum(n => falling_short(plan, seed, amount, n))
-  spec all = range_list(0, end).sum(n => shuffles_with(plan.deck.face_down(), n))
+  spec all = range_list(0, end).sum(n => shuffles_with(cards_left(plan), n))
   claim 0 <= short <= all
   claim every n in 0..end {
     if falling_short(plan, seed, amount, n) > 0 { short > 0 }
   }
 
   claim every n in 0..end {
-    if falling_short(plan, seed, amount, n) < shuffles_with(plan.deck.face_down(), n) {
-      short < all
-    }
+    if falling_short(plan, seed, amount, n) < shuffles_with(cards_left(plan), n) { short < all }
   }
 
   if end > 0 {
@@ -179,7 +179,7 @@ pub proof fn more_fall_short(plan: Plan, seed: Money, less: Money, more: Money) 
   require less <= more
   claim shuffles_below(plan, seed, less) <= shuffles_below(plan, seed, more)
 
-  prove every n in 0..plan.deck.losing_cards() + 1 {
+  prove every n in 0..cards_left(plan).losing_cards() + 1 {
     falling_short(plan, seed, less, n) <= falling_short(plan, seed, more, n)
   } by {
     falls_short_of_more(plan, seed, less, more, n)
@@ -191,8 +191,8 @@ pub proof fn falls_short_of_more(plan: Plan, seed: Money, less: Money, more: Mon
   claim 0
     <= falling_short(plan, seed, less, misses)
     <= falling_short(plan, seed, more, misses)
-    <= shuffles_with(plan.deck.face_down(), misses)
+    <= shuffles_with(cards_left(plan), misses)
 
   proceeds = proceeds_after(plan, seed, week_after(plan, misses))
-  fewer_shuffles_over(plan.deck.face_down(), misses, proceeds - more, proceeds - less)
+  fewer_shuffles_over(cards_left(plan), misses, proceeds - more, proceeds - less)
 }

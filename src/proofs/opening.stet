@@ -40,7 +40,7 @@ proof fn same_risk(plan: Plan, bottom: Money, top: Money, seed: Money) {
   require is_stretch(plan, bottom, top), bottom <= seed <= top
   claim shuffles_below(plan, seed, seed) == shuffles_below(plan, top, seed)
 
-  prove every n in 0..plan.deck.losing_cards() + 1 {
+  prove every n in 0..cards_left(plan).losing_cards() + 1 {
     falling_short(plan, seed, seed, n) == falling_short(plan, top, seed, n)
   } by {
     same_proceeds(plan, bottom, top, seed, min(n + 1, plan.dates.final_week()))
@@ -59,15 +59,15 @@ proof fn certain_loss(plan: Plan, seed: Money) {
   require seed > most_takings
   claim not is_affordable(plan, seed)
 
-  prove every n in 0..plan.deck.losing_cards() + 1 {
-    falling_short(plan, seed, seed, n) == shuffles_with(plan.deck.face_down(), n)
+  prove every n in 0..cards_left(plan).losing_cards() + 1 {
+    falling_short(plan, seed, seed, n) == shuffles_with(cards_left(plan), n)
   } by {
     weeks = min(n + 1, plan.dates.final_week())
     proceeds_are_bounded(plan, seed, weeks)
-    all_shuffles_over(plan.deck.face_down(), n, proceeds_after(plan, seed, weeks) - seed)
+    all_shuffles_over(cards_left(plan), n, proceeds_after(plan, seed, weeks) - seed)
   }
 
-  every_shuffle_is_counted(plan.deck.face_down())
+  every_shuffle_is_counted(cards_left(plan))
 }
 
 proof fn proceeds_are_bounded(plan: Plan, seed: Money, weeks: Int) {
