@@ -1,8 +1,8 @@
 // Puts the books and the shuffles together, to say how a season may end and how likely that is.
 import big { Integer, Nat }
-import ./books { Books, are_books_after, follows_plan, proceeds_after, weekly_books }
+import ./books { Books, are_books_after, follows_plan, proceeds_after, tier_for, weekly_books }
 import ./chance { Chance }
-import ./money { Money, Percent, cent, whole }
+import ./money { Amount, Money, Percent, cent, whole }
 import ./plan { Cards, Plan }
 import ./played { cards_left, check_played }
 import ./shuffles {
@@ -41,6 +41,14 @@ pub fn Season.forecast(self, seed: Money) -> Forecast {
   claim result.season == self and result.seed == seed
 
   Forecast { season: self, seed, weeks: weekly_books(@plan, seed) }
+}
+
+// What the plan's rows give for the jackpot that a played week really started with.
+pub fn Forecast.expected_takings(self, week: Int) -> Amount {
+  require 1 <= week <= @season.plan.played.size
+
+  if @season.plan.played[week - 1].called_off { return 0 }
+  tier_for(@season.plan.takings, @weeks[week - 1].jackpot).weekly
 }
 
 // There's one for each week from the next draw on.

@@ -3,6 +3,8 @@ import server/scenarios { CommandResult, run_command, start_command }
 
 const example: [u8] = embed "../examples/queen-of-hearts.json"
 const example_report: [u8] = embed "../examples/queen-of-hearts.txt"
+const under_way: [u8] = embed "../examples/under-way.json"
+const under_way_report: [u8] = embed "../examples/under-way.txt"
 
 fn with_tool(scene: fn()) {
   scenarios.run(main, autostart: false, files: [("plan.json", example.utf8_lossy())], scene)
@@ -19,6 +21,20 @@ test "a plan comes from a file or from standard input" with scenarios {
 test "the example's whole report" with scenarios {
   with_tool(() => {
     expect run_command("plan.json") == CommandResult { stdout: example_report.utf8_lossy() }
+  })
+}
+
+test "the whole report of a season that's under way" with scenarios {
+  with_tool(() => {
+    expect run_command("-", input: under_way)
+      == CommandResult { stdout: under_way_report.utf8_lossy() }
+  })
+}
+
+test "an empty list of played weeks changes nothing" with scenarios {
+  source = example.replace(`"opening_jackpot"`, `"played": [], "opening_jackpot"`)
+  with_tool(() => {
+    expect run_command("-", input: source) == CommandResult { stdout: example_report.utf8_lossy() }
   })
 }
 

@@ -65,10 +65,33 @@ fn heading(plan: Plan) -> Text {
 
 fn so_far(forecast: Forecast) -> Text {
   plan = forecast.season.plan
+  var rows: List<List<Text>> = [
+    ["Week", "Date", "Takings", "Expected", "Card paid", "Jackpot", "Proceeds"],
+  ]
+  var all_expected: Money = 0
+  for at, entry in plan.played {
+    week = at + 1
+    expected = forecast.expected_takings(week)
+    all_expected += expected
+    rows.push([
+      "{week}",
+      "{plan.dates.of_week(week)}",
+      dollars(entry.taken()),
+      dollars(expected),
+      if entry.called_off { "no draw" } else { dollars(entry.card_paid()) },
+      dollars(forecast.weeks[week].jackpot),
+      dollars(forecast.weeks[week].proceeds),
+    ])
+  }
+
+  takings = forecast.weeks[plan.played.size].takings
   left = forecast.season.cards_left()
+  cards = left.size().with_noun("card", "cards")
   """
     THE SEASON SO FAR
-    The deck now has {left.size().with_noun("card")}, and {dollars(left.prizes.sum())} of consolation prizes.
+    {columns(rows)}
+    Takings so far are {dollars(takings)}, against {dollars(all_expected)} expected.
+    The deck now has {cards}, and {dollars(left.prizes.sum())} of consolation prizes.
     The next draw is on {plan.dates.of_week(plan.next_week())} (week {plan.next_week()}).
 
     """

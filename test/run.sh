@@ -23,6 +23,9 @@ examples=$(dirname "$0")/../examples
 expect_exit 0 "$PROGRAM" "$examples/queen-of-hearts.json"
 diff "$examples/queen-of-hearts.txt" out
 
+expect_exit 0 "$PROGRAM" "$examples/under-way.json"
+diff "$examples/under-way.txt" out
+
 echo '{}' > empty.json
 expect_exit 1 "$PROGRAM" empty.json
 expect_text err 'deck: is needed'
