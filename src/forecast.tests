@@ -1,5 +1,5 @@
-import ./games { SmallGame, Takings, plan_for }
-import ./model { Course, Game, how_often }
+import ./games { SmallGame, Takings, Turns, plan_for, played_on }
+import ./model { Course, Draw, Game, Night, how_often }
 import ./plan { Entry }
 
 // Whether this is exactly `count` of the game's shuffles.
@@ -129,4 +129,31 @@ test "the forecast starts at the next draw, without the cards that were turned" 
   expect endings[12].worst.consolation_prizes == 1000 and endings[12].best.consolation_prizes == 250
   expect forecast.chance_of_loss().fraction() == "1/51"
   expect forecast.average() == 8103.93
+}
+
+fn proceeds_range(game: Game, seed: Int) -> (Money, Money) {
+  season = Season(plan_for(game, seed))
+  forecast = season.forecast(Money.units(seed))
+  (forecast.worst_ending().worst.proceeds, forecast.best_ending().best.proceeds)
+}
+
+test "a week that goes as planned never widens the range, whichever card is turned" (
+  small: SmallGame,
+  turns: Turns,
+  seed: Takings,
+) {
+  // The first turn is dropped, so that some seasons haven't begun.
+  game = played_on(small.game(), turns[1..])
+  if game.played.size + 1 == game.final_week { return }
+  (lowest, highest) = proceeds_range(game, seed)
+  takings = game.expected_takings(game.so_far(seed, game.played.size).jackpot)
+  for prize in Set.of(game.prizes()) {
+    if game.turned().count(each => each == prize) == game.prizes().count(each => each == prize) {
+      continue
+    }
+
+    night = Night { draw: Draw { takings, prize }, expenses: none }
+    (low, high) = proceeds_range(Game { ..game, played: game.played + [night] }, seed)
+    expect lowest <= low and high <= highest
+  }
 }

@@ -1,6 +1,6 @@
 // The games that tests draw, and the plans that give them to the program.
 import time
-import ./model { Game, Pile, million }
+import ./model { Draw, Game, Night, Pile, million }
 import ./plan { Plan }
 
 pub type Cents = Int where 0 <= it <= 12
@@ -90,6 +90,28 @@ pub fn ClubGame.game(self) -> Game {
   }
 }
 
+// A week to play. `card` picks one of the losing cards that are left, and is none for no draw.
+pub data Turn { card: Size?, takings: Takings, expenses: Cents? }
+
+pub type Turns = List<Turn> where 1 <= it.size <= 8
+
+// Plays as many of these weeks as come before the final one, with amounts in units of `cents`. A
+// week is called off if no losing card is left.
+pub fn played_on(take game: Game, turns: [Turn], cents: Int = 1) -> Game {
+  var left = game.prizes()
+  for turn in turns.first_items(game.final_week - 1) {
+    var night = Night { draw: none, expenses: turn.expenses.map(spent => spent * cents) }
+    if turn.card is some(card) and not left.is_empty() {
+      prize = left.remove(left.size - 1 - card % left.size)
+      night.draw = Draw { takings: turn.takings * cents, prize }
+    }
+
+    game.played.push(night)
+  }
+
+  game
+}
+
 fn millionths(percent: Int, decimals: Decimals?) -> Int {
   min(percent * 10_000 + (decimals else 0), million)
 }
@@ -134,9 +156,23 @@ pub fn plan_for(game: Game, opening_jackpot: Int? = none) -> Plan {
       "expenses": \{ "setup": {amount(game.setup)}, "weekly": {amount(game.weekly)} },
       "takings": [{rows.join(", ")}],
       {opening}
+      "played": [{game.played.map(night => entry_for(night)).join(", ")}],
       "loss_limit_percent": {percentage(game.limit)}
     }
     """)
+}
+
+fn entry_for(night: Night) -> Text {
+  var fields = List<Text>()
+  if night.draw is some(draw) {
+    fields.push("\"takings\": {amount(draw.takings)}")
+    if draw.prize > 0 { fields.push("\"prize\": {amount(draw.prize)}") }
+  } else {
+    fields.push(`"called_off": true`)
+  }
+
+  if night.expenses is some(spent) { fields.push("\"expenses\": {amount(spent)}") }
+  "\{{fields.join(", ")}}"
 }
 
 fn amount(cents: Int) -> Text { "{cents / 100}.{(cents % 100).zero_pad(2)}" }

@@ -19,7 +19,13 @@ pub data Game {
   weekly: Int,
   tiers: List<(Int, Int)>,  // Each row's jackpot size and takings.
   limit: Int,
+  played: List<Night> = [],
 }
+
+// A week that has been played. It has no draw if it was called off.
+pub data Night { draw: Draw?, expenses: Int? }
+
+pub data Draw { takings: Int, prize: Int }
 
 pub data Course {
   week: Int = 0,
@@ -57,10 +63,30 @@ pub fn Game.cards(self) -> Int {
   @jackpot_cards + @blanks + @consolation.sum(pile => pile.cards)
 }
 
+// What each losing card of the whole deck pays.
+pub fn Game.prizes(self) -> List<Int> {
+  List.filled(@blanks, 0) + @consolation.flat_map(pile => List.filled(pile.cards, pile.prize))
+}
+
+// What each card that has been turned paid.
+pub fn Game.turned(self) -> List<Int> { @played.filter_map(night => night.draw?.prize) }
+
+// How many shuffles of the whole deck begin with the cards that have been turned.
 pub fn Game.shuffles(self) -> Nat {
-  var orders = nat(1)
-  for card in 1..=@cards() { orders = orders.mul(nat(card)) }
-  orders
+  turned = @turned()
+  var count = orders(@cards() - turned.size)
+  for at, prize in turned {
+    choices = @prizes().count(each => each == prize) - turned[..at].count(each => each == prize)
+    count = count.mul(nat(choices))
+  }
+
+  count
+}
+
+fn orders(cards: Int) -> Nat {
+  var count = nat(1)
+  for card in 1..=cards { count = count.mul(nat(card)) }
+  count
 }
 
 // Whether `count` shuffles are no more than this many millionths of them all.
@@ -92,23 +118,30 @@ pub fn Game.is_percentile(self, courses: Courses, seed: Int, cents: Int, million
 data Position { course: Course, left: List<Int> }
 
 // Turns one card at a time. Shuffles that reach the same position are followed together from there,
-// which is what lets this play a whole deck.
+// which is what lets this play a whole deck. It always starts from the whole deck, and drops each
+// shuffle that doesn't go as the played weeks did.
 pub fn Game.courses(self, seed: Int) -> Courses {
   piles = @consolation + [Pile { cards: @blanks, prize: 0 }]
   opening = Course { jackpot: seed, expenses: @setup }
   var going = Map<Position, Nat>(), ended = Map<Course, Nat>()
-  going[Position { course: opening, left: piles.map(pile => pile.cards) }] = @shuffles()
+  going[Position { course: opening, left: piles.map(pile => pile.cards) }] = orders(@cards())
   while not going.is_empty() {
     for position, shuffles in replace(edit going, Map()) {
       Position { course, left } = position
-      now = if course.week < @final_week { @sell_tickets(course) } else { course }
+      now = if course.week < @final_week { @next_week(course) } else { course }
+      night = @played.get(course.week)
+      if night is some(over) and over.draw is none {
+        add_to(edit going, Position { course: now, left }, shuffles)
+        continue
+      }
 
       // Each card that's left is as likely as any other to be next.
       per_card = shuffles.div_rem(nat(@jackpot_cards + left.sum()))?.quotient
         else panic("a jackpot card is left")
-      add_to(edit ended, now, per_card.mul(nat(@jackpot_cards)))
+      if night is none { add_to(edit ended, now, per_card.mul(nat(@jackpot_cards))) }
       for at, pile in piles {
         if left[at] == 0 { continue }
+        if night?.draw is some(draw) and draw.prize != pile.prize { continue }
         var next = Position { course: now, left }
         next.course.consolation_prizes += pile.prize
         next.left[at] -= 1
@@ -127,18 +160,45 @@ fn add_to<K: Key + Copy>(edit counts: Map<K, Nat>, take key: K, more: Nat) {
   count = count.add(more)
 }
 
-fn Game.sell_tickets(self, course: Course) -> Course {
+pub fn Game.expected_takings(self, jackpot: Int) -> Int {
   var takings = 0
   for (from, weekly) in @tiers {
-    if course.jackpot >= from { takings = weekly }
+    if jackpot >= from { takings = weekly }
   }
 
+  takings
+}
+
+// The course that the season took in this many of its played weeks.
+pub fn Game.so_far(self, seed: Int, weeks: Int) -> Course {
+  var course = Course { jackpot: seed, expenses: @setup }
+  for night in @played[..weeks] {
+    course = @next_week(course)
+    course.consolation_prizes += night.draw?.prize else 0
+  }
+
+  course
+}
+
+fn Game.next_week(self, course: Course) -> Course {
+  night = @played.get(course.week)
+    else return @sell_tickets(course, @expected_takings(course.jackpot), @weekly)
+  draw = night.draw else return Course {
+    ..course,
+    week: course.week + 1,
+    expenses: course.expenses + (night.expenses else 0),
+  }
+
+  @sell_tickets(course, draw.takings, night.expenses else @weekly)
+}
+
+fn Game.sell_tickets(self, course: Course, takings: Int, expenses: Int) -> Course {
   Course {
     ..course,
     week: course.week + 1,
     takings: course.takings + takings,
     jackpot: course.jackpot + takings * @to_jackpot / million,
     raffle_prizes: course.raffle_prizes + takings * @to_winner / million,
-    expenses: course.expenses + @weekly + takings * @fee / million,
+    expenses: course.expenses + expenses + takings * @fee / million,
   }
 }

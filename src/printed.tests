@@ -5,12 +5,15 @@ import ./model { Course, Courses, Game, how_often, nat }
 
 // `opening_jackpot` is the one that the plan gave, if any.
 pub fn expect_true_report(report: Str, game: Game, opening_jackpot: Int?) {
-  [heading, suggestion, proceeds, loss, books, weeks] =
-    report.split_text("\n\n").list() else panic("a report has six paragraphs")
-  expect_heading(heading, game)
-  suggested = expect_suggestion(suggestion, game)
+  paragraphs = report.split_text("\n\n").list()
+  expect paragraphs.size == if game.played.is_empty() { 6 } else { 7 }
+  expect_heading(paragraphs[0], game)
+  suggested = if game.played.is_empty() { expect_suggestion(paragraphs[1], game) } else { none }
 
   seed = if opening_jackpot is some(chosen) { chosen } else { suggested else 0 }
+  if not game.played.is_empty() { expect_so_far(paragraphs[1], paragraphs[2], game, seed) }
+
+  [proceeds, loss, books, weeks] = paragraphs.last_items(4) else never
   courses = game.courses(seed)
   expect_proceeds(proceeds, game, courses, seed)
   expect_loss(loss, game, courses)
@@ -24,6 +27,38 @@ fn expect_heading(text: Str, game: Game) {
   expect after(text, "and")[0] == "{game.consolation.sum(pile => pile.cards)}"
   expect text.contains("The first draw is on {date_of(1)}.")
   expect text.contains("On {date_of(game.final_week)} (week {game.final_week}),")
+}
+
+fn expect_so_far(weeks: Str, summary: Str, game: Game, seed: Int) {
+  rows =
+    weeks.replace("no draw", "none").lines()[2..].map(line => line.words().map(word => copy word))
+  expect rows.size == game.played.size
+  for at, row in rows {
+    [number, date, takings, expected, card, jackpot, proceeds] =
+      row else panic("a played week has seven figures")
+    expect number == "{at + 1}" and date == "{date_of(at + 1)}"
+    if game.played[at].draw is some(draw) {
+      expect cents(takings) == draw.takings and cents(card) == draw.prize
+      expect cents(expected) == game.expected_takings(game.so_far(seed, at).jackpot)
+    } else {
+      expect cents(takings) == 0 and cents(expected) == 0 and card == "none"
+    }
+
+    course = game.so_far(seed, at + 1)
+    expect cents(jackpot) == course.jackpot and cents(proceeds) == course.proceeds(seed)
+  }
+
+  totals = after(summary, "Takings so far are")
+  expect cents(totals[0].trim_suffix(",")) == rows.sum(row => cents(row[2]))
+  expect cents(totals[2]) == rows.sum(row => cents(row[3]))
+
+  deck = after(summary, "The deck now has")
+  cards = game.cards() - game.turned().size
+  expect deck[0] == "{cards}" and deck[1] == if cards == 1 { "card," } else { "cards," }
+  expect cents(deck[3]) == game.prizes().sum() - game.turned().sum()
+
+  next = game.played.size + 1
+  expect summary.ends_with("The next draw is on {date_of(next)} (week {next}).")
 }
 
 // Returns the suggested jackpot. Seeds that the report doesn't name are left to the proof.
@@ -134,7 +169,7 @@ fn expect_weeks(text: Str, game: Game, courses: Courses, seed: Int) {
   for index, row in rows {
     [number, date, percent, fraction, jackpot, least, most] =
       row else panic("a week has seven figures")
-    week = index + 1
+    week = game.played.size + index + 1
     expect number == "{week}" and date == "{date_of(week)}"
     expect_chance(percent, fraction, game, how_often(courses, course => course.week == week))
 

@@ -1,5 +1,5 @@
 import time
-import ./games { ClubGame, ClubSum, SmallGame, Takings, plan_for }
+import ./games { ClubGame, ClubSum, SmallGame, Takings, Turns, plan_for, played_on }
 import ./model { Game, Pile }
 import ./money { Amount }
 import ./plan { Dates, Deck, Expenses, Tier }
@@ -122,6 +122,24 @@ test "a full deck's report is the model's too, with a club's amounts" (
 ) {
   game = club.game()
   seed = chosen.map(cents => Int(cents))
+  expect_true_report(write(plan_for(game, seed)), game, seed)
+}
+
+test "every figure of a season that's under way is the model's" (
+  small: SmallGame,
+  turns: Turns,
+  seed: Takings,
+) {
+  game = played_on(small.game(), turns)
+  expect_true_report(write(plan_for(game, seed)), game, seed)
+}
+
+test "a full deck's season under way is the model's too" (
+  club: ClubGame,
+  turns: Turns,
+  seed: ClubSum,
+) {
+  game = played_on(club.game(), turns, cents: 37_13)
   expect_true_report(write(plan_for(game, seed)), game, seed)
 }
 
