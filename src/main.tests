@@ -180,3 +180,208 @@ test "a report that nobody can read isn't passed off as written" with scenarios 
     expect command.stderr().starts_with("jackpot: the report is incomplete: ")
   })
 }
+
+fn small_plan(deck: Str, final: Str, played: Str) -> Text {
+  template = `
+    {
+      "deck": DECK,
+      "dates": { "first": "2027-03-05", "final": "FINAL" },
+      "shares": { "jackpot_percent": 50, "fee_percent": 2.5 },
+      "expenses": { "setup": 40, "weekly": 10 },
+      "takings": [{ "from_jackpot": 0, "weekly": 200 }, { "from_jackpot": 300, "weekly": 400 }],
+      "opening_jackpot": 100,
+      "loss_limit_percent": 10,
+      "played": PLAYED
+    }
+    `
+  template.replace("DECK", deck).replace("FINAL", final).replace("PLAYED", played)
+}
+
+fn expect_report(source: Str, stdout: Str) {
+  with_tool(() => {
+    expect run_command("-", input: source) == CommandResult { stdout }
+  })
+}
+
+fn expect_refusal(source: Str, message: Str) {
+  with_tool(() => {
+    expect run_command("-", input: source)
+      == CommandResult { exit_code: 1, stderr: "jackpot: {message}\n" }
+  })
+}
+
+test "only the final night is left" with scenarios {
+  source = small_plan(
+    deck: `
+      {
+        "cards": 8,
+        "jackpot_cards": 2,
+        "consolation": [
+          { "cards": 1, "prize": 60 }, { "cards": 2, "prize": 25 }, { "cards": 1, "prize": 60 }
+        ]
+      }
+      `,
+    final: "2027-03-26",
+    played: `
+      [
+        { "takings": 199.99, "prize": 60 },
+        { "called_off": true, "expenses": 15 },
+        { "takings": 200, "prize": 60, "expenses": 0, "called_off": false }
+      ]
+      `,
+  )
+  expect_report(source, """
+    THE SEASON
+    A deck of 8, with 2 jackpot cards and 4 consolation cards.
+    The first draw is on 2027-03-05.
+    On 2027-03-26 (week 4), drawing continues until someone wins.
+
+    THE SEASON SO FAR
+    Week        Date  Takings  Expected  Card paid  Jackpot  Proceeds
+    1     2027-03-05  $199.99   $200.00     $60.00  $199.99   -$14.99
+    2     2027-03-12    $0.00     $0.00    no draw  $199.99   -$29.99
+    3     2027-03-19  $200.00   $200.00     $60.00  $299.99     $5.01
+
+    Takings so far are $399.99, against $400.00 expected.
+    The deck now has 6 cards, and $50.00 of consolation prizes.
+    The next draw is on 2027-03-26 (week 4).
+
+    PROCEEDS, WITH AN OPENING JACKPOT OF $100.00
+                            Proceeds  Less the seed
+    Lowest possible           $40.01        -$59.99
+    9 seasons in 10 reach     $40.01        -$59.99
+    Half of seasons reach     $90.01         -$9.99
+    1 season in 10 reaches    $90.01         -$9.99
+    Highest possible          $90.01         -$9.99
+    Average                   $73.34        -$26.66
+
+    The chance of an overall loss is 100% (exactly 1).
+    That is OVER your limit of 10%.
+
+    WHERE THE MONEY GOES
+                                 Worst course  Best course
+    Ends in week                            4            4
+    In:  takings                      $599.99      $599.99
+         seed money                   $100.00      $100.00
+    Out: jackpot                      $399.99      $399.99
+         raffle winners' prizes         $0.00        $0.00
+         consolation prizes           $170.00      $120.00
+         expenses                      $89.99       $89.99
+         proceeds                      $40.01       $90.01
+
+    WHEN THE JACKPOT IS WON
+    Week        Date  Chance  Exactly  Jackpot  Proceeds from      to
+    4     2027-03-26    100%        1  $399.99         $40.01  $90.01
+
+    """)
+}
+
+test "only the jackpot card is left" with scenarios {
+  source = small_plan(
+    deck: `{ "cards": 3, "consolation": [{ "cards": 1, "prize": 500 }] }`,
+    final: "2027-04-09",
+    played: `[{ "takings": 400, "prize": 0 }, { "takings": 0, "prize": 500 }]`,
+  )
+  expect_report(source, """
+    THE SEASON
+    A deck of 3, with 1 jackpot card and 1 consolation card.
+    The first draw is on 2027-03-05.
+    On 2027-04-09 (week 6), drawing continues until someone wins.
+
+    THE SEASON SO FAR
+    Week        Date  Takings  Expected  Card paid  Jackpot  Proceeds
+    1     2027-03-05  $400.00   $200.00      $0.00  $300.00   $140.00
+    2     2027-03-12    $0.00   $400.00    $500.00  $300.00  -$370.00
+
+    Takings so far are $400.00, against $600.00 expected.
+    The deck now has 1 card, and $0.00 of consolation prizes.
+    The next draw is on 2027-03-19 (week 3).
+
+    PROCEEDS, WITH AN OPENING JACKPOT OF $100.00
+                            Proceeds  Less the seed
+    Lowest possible         -$190.00       -$290.00
+    9 seasons in 10 reach   -$190.00       -$290.00
+    Half of seasons reach   -$190.00       -$290.00
+    1 season in 10 reaches  -$190.00       -$290.00
+    Highest possible        -$190.00       -$290.00
+    Average                 -$190.00       -$290.00
+
+    The chance of an overall loss is 100% (exactly 1).
+    That is OVER your limit of 10%.
+
+    WHERE THE MONEY GOES
+                                 Worst course  Best course
+    Ends in week                            3            3
+    In:  takings                      $800.00      $800.00
+         seed money                   $100.00      $100.00
+    Out: jackpot                      $500.00      $500.00
+         raffle winners' prizes         $0.00        $0.00
+         consolation prizes           $500.00      $500.00
+         expenses                      $90.00       $90.00
+         proceeds                    -$190.00     -$190.00
+
+    WHEN THE JACKPOT IS WON
+    Week        Date  Chance  Exactly  Jackpot  Proceeds from        to
+    3     2027-03-19    100%        1  $500.00       -$190.00  -$190.00
+
+    """)
+}
+
+test "a blank that's gone is named before a later mistake" with scenarios {
+  source = small_plan(
+    deck: `{ "cards": 5, "consolation": [{ "cards": 3, "prize": 20 }] }`,
+    final: "2027-04-23",
+    played: `
+      [
+        { "takings": 210 },
+        { "called_off": true },
+        { "takings": 190 },
+        { "takings": 250, "prize": 75 }
+      ]
+      `,
+  )
+  expect_refusal(
+    source,
+    "played: week 3 turns a losing card that pays $0.00, but the deck has none left",
+  )
+}
+
+test "an entry for the final week is refused" with scenarios {
+  source = small_plan(
+    deck: `{ "cards": 13, "consolation": [{ "cards": 2, "prize": 20 }] }`,
+    final: "2027-03-26",
+    played: `
+      [
+        { "takings": 210 },
+        { "called_off": true },
+        { "takings": 190, "prize": 20 },
+        { "takings": 250 }
+      ]
+      `,
+  )
+  expect_refusal(
+    source,
+    "played: week 4 can't be entered, since it's the final week, and that night ends the season",
+  )
+}
+
+test "a called-off week with takings is refused" with scenarios {
+  source = small_plan(
+    deck: `{ "cards": 13, "consolation": [{ "cards": 2, "prize": 20 }] }`,
+    final: "2027-04-09",
+    played: `[{ "takings": 210 }, { "called_off": true, "takings": 35 }]`,
+  )
+  expect_refusal(source, "played: week 2 was called off, so it can't have takings")
+}
+
+test "played weeks with no opening jackpot are refused" with scenarios {
+  source = small_plan(
+    deck: `{ "cards": 13, "consolation": [{ "cards": 2, "prize": 20 }] }`,
+    final: "2027-04-09",
+    played: `[{ "takings": 210 }]`,
+  )
+  expect_refusal(
+    source.replace(`"opening_jackpot": 100,`, ""),
+    "opening_jackpot: is needed once weeks have been played",
+  )
+}

@@ -8,9 +8,16 @@ from fractions import Fraction
 TRILLION = 10**12
 
 
-def report(deck, **rest):
+def run(deck, **rest):
     plan = {"deck": deck, "dates": {"first": "2027-02-05", "final": "9999-12-31"}, **rest}
-    text = subprocess.check_output([os.environ["PROGRAM"], "-"], input=json.dumps(plan), text=True)
+    command = [os.environ["PROGRAM"], "-"]
+    return subprocess.run(command, input=json.dumps(plan), text=True, capture_output=True)
+
+
+def report(deck, **rest):
+    result = run(deck, **rest)
+    assert result.returncode == 0, result.stderr
+    text = result.stdout
     weeks = text.split("WHEN THE JACKPOT IS WON\n")[1].splitlines()[1:]
     assert sum(Fraction(week.split()[3]) for week in weeks) == 1
     return " ".join(text.split())
@@ -63,3 +70,26 @@ for common, last_week in ((0, "$9,989,514.25"), (10, "$9,979,724.25")):
         loss_limit_percent=5,
     )
     assert text.endswith(f"{last_week} {last_week}")
+
+# The longest season under way: nearly every week to the year 9999 is entered, and 90,000 of them
+# cost a trillion. Half of the deck has been turned, at a trillion a card and a trillion a week.
+off = {"called_off": True}
+costly = dict(
+    shares={"jackpot_percent": 0, "fee_percent": 100},
+    expenses={"setup": TRILLION, "weekly": TRILLION},
+    takings=[{"from_jackpot": 0, "weekly": TRILLION}],
+    opening_jackpot=TRILLION,
+    loss_limit_percent=5,
+    played=[{**off, "expenses": TRILLION}] * 90_000
+    + [off] * 325_000
+    + [{"takings": TRILLION, "prize": TRILLION}] * 500,
+)
+deck = {"cards": 1000, "consolation": [{"cards": 999, "prize": TRILLION}]}
+text = report(deck, **costly)
+assert "The deck now has 500 cards" in text
+assert "Lowest possible -$92,000,000,000,000,000.00 -$92,001,000,000,000,000.00" in text
+
+# Any more is refused, and doesn't overflow.
+costly["played"] = [{**off, "expenses": TRILLION}] * 415_000
+refusal = run(deck, **costly)
+assert refusal.returncode == 1 and "too much to count" in refusal.stderr, refusal.stderr
