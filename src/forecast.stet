@@ -1,10 +1,13 @@
 // Puts the books and the shuffles together, to say how a season may end and how likely that is.
 import big { Integer, Nat }
-import ./books { Books, are_books_after, follows_plan, proceeds_after, tier_for, weekly_books }
+import ./books {
+  Books, are_books_after, follows_plan, jackpot_after, proceeds_after, tier_at, tier_for,
+  weekly_books,
+}
 import ./chance { Chance }
 import ./money { Amount, Money, Percent, cent, whole }
 import ./plan { Cards, Plan }
-import ./played { cards_left, check_played }
+import ./played { cards_left, check_played, could_happen, is_playable, one_card_a_draw }
 import ./shuffles {
   Shuffles, always_pays, fewer_shuffles_over, more_misses_pay_more, never_exceeds,
   every_shuffle_is_counted, factorial, shuffles_over, shuffles_with,
@@ -16,6 +19,7 @@ part proofs/forecast
 // jackpot.
 pub type Season { pub readonly plan: Plan, shuffles: Shuffles }
   claim @shuffles.deck == cards_left(@plan)
+  claim @plan.next_week() <= @plan.latest_week() == last_week(@plan)
 
 // A season with one opening jackpot, its seed.
 pub type Forecast {
@@ -29,9 +33,13 @@ pub type Forecast {
 pub data Ending { week: Int, chance: Chance, worst: Books, best: Books }
 
 pub fn Season.new(plan: Plan) -> Season {
+  claim succeeds == is_playable(plan)
   claim if succeeds { result.plan == plan }
 
-  Season { plan, shuffles: Shuffles(check_played(plan)) }
+  cards = check_played(plan)
+  proof one_card_a_draw(plan, plan.played.size)
+  prove could_happen(plan, plan.played.size)
+  Season { plan, shuffles: Shuffles(cards) }
 }
 
 pub fn Season.cards_left(self) -> read Cards { @shuffles.deck }
@@ -46,6 +54,12 @@ pub fn Season.forecast(self, seed: Money) -> Forecast {
 // What the plan's rows give for the jackpot that a played week really started with.
 pub fn Forecast.expected_takings(self, week: Int) -> Amount {
   require 1 <= week <= @season.plan.played.size
+  claim result
+    == if @season.plan.played[week - 1].called_off {
+      0
+    } else {
+      tier_at(@season.plan.takings, jackpot_after(@season.plan, @seed, week - 1)).weekly
+    }
 
   if @season.plan.played[week - 1].called_off { return 0 }
   tier_for(@season.plan.takings, @weeks[week - 1].jackpot).weekly
@@ -244,6 +258,9 @@ pub spec fn can_reach(plan: Plan, seed: Money, week: Int, amount: Money) -> Bool
 pub spec fn week_after(plan: Plan, misses: Int) -> Int {
   min(plan.played.size + misses + 1, plan.dates.final_week())
 }
+
+// The week that it ends in if every losing card is turned.
+spec fn last_week(plan: Plan) -> Int { week_after(plan, cards_left(plan).losing_cards()) }
 
 // How many shuffles end the season in this week.
 pub spec fn shuffles_ending_in(plan: Plan, week: Int) -> Int {

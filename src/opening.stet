@@ -36,6 +36,7 @@ pub spec fn none_is_affordable(plan: Plan) -> Bool {
 }
 
 pub fn largest_affordable(season: Season) -> Money? {
+  require season.plan.played.is_empty()
   claim if result is some(largest) { largest >= 0 and is_affordable(season.plan, largest) }
   claim every seed: Money {
     if seed >= 0 and is_affordable(season.plan, seed) {
@@ -74,6 +75,7 @@ pub fn largest_affordable(season: Season) -> Money? {
 // The largest seed up to `ceiling` that's too risky. A treasurer would otherwise assume that
 // anything less than an affordable seed is affordable too.
 pub fn largest_unaffordable(season: Season, ceiling: Money) -> Money? {
+  require season.plan.played.is_empty()
   claim if result is some(largest) {
     0 <= largest <= ceiling and not is_affordable(season.plan, largest)
   }
@@ -104,7 +106,7 @@ fn repays(forecast: Forecast, amount: Money) -> Bool {
 
 // The smallest seed that draws the same crowds as the forecast's.
 fn stretch_start(forecast: Forecast) -> Money {
-  require forecast.seed >= 0
+  require forecast.seed >= 0, forecast.season.plan.played.is_empty()
   claim is_stretch(forecast.season.plan, result, forecast.seed)
 
   plan = forecast.season.plan

@@ -8,10 +8,19 @@ pub type Fault = too_late | no_takings | called_off_takings | called_off_prize |
 
 // The cards that are still face down. It fails with the earliest mistake, if there is one.
 pub fn check_played(plan: Plan) -> Cards {
+  claim succeeds == is_playable(plan)
+  claim if succeeds { result == cards_left(plan) }
+  claim if fails Mistake.in_week(week, _) {
+    not could_happen(plan, week) and every earlier in 1..week { could_happen(plan, earlier) }
+  }
+
   if not plan.played.is_empty() and plan.opening_jackpot is none { fail Mistake.no_opening_jackpot }
 
   var prizes = plan.deck.prizes()
   for at, entry in plan.played {
+    invariant prizes == prizes_left(plan, at)
+    invariant every earlier in 1..at + 1 { could_happen(plan, earlier) }
+
     week = at + 1
     if week >= plan.dates.final_week() { fail Mistake.in_week(week, :too_late) }
     if entry.called_off {
@@ -46,6 +55,21 @@ fn Fault.message(self) -> Text {
 
 // The same rules as formulas, for claims.
 
+pub spec fn is_playable(plan: Plan) -> Bool {
+  (plan.played.is_empty() or plan.opening_jackpot is not none)
+    and every week in 1..plan.played.size + 1 { could_happen(plan, week) }
+}
+
+pub spec fn could_happen(plan: Plan, week: Int) -> Bool {
+  entry = plan.played.get(week - 1) else return true
+  week < plan.dates.final_week()
+    and if entry.called_off {
+      entry.takings is none and entry.prize is none
+    } else {
+      entry.takings is not none and prizes_left(plan, week - 1).has(entry.prize else 0)
+    }
+}
+
 pub spec fn cards_left(plan: Plan) -> Cards {
   Cards { jackpot_cards: plan.deck.jackpot_cards, prizes: prizes_left(plan, plan.played.size) }
 }
@@ -61,5 +85,17 @@ spec fn prizes_left(plan: Plan, weeks: Int) -> [Amount] {
     before.without(at)
   } else {
     before
+  }
+}
+
+// Each drawn week has taken just one card out of the deck, and a called-off week has taken none.
+pub proof fn one_card_a_draw(plan: Plan, weeks: Int) {
+  require is_playable(plan), 0 <= weeks <= plan.played.size
+  claim prizes_left(plan, weeks).size
+    == plan.deck.losing_cards() - weeks + plan.played[..weeks].count(entry => entry.called_off)
+
+  if weeks > 0 {
+    one_card_a_draw(plan, weeks - 1)
+    prove could_happen(plan, weeks)
   }
 }

@@ -12,9 +12,12 @@ import ./opening {
   none_is_affordable,
 }
 import ./plan { Plan }
+import ./played { is_playable }
 
 pub fn write(plan: Plan) -> Text {
-  claim before suggestion(season, _) { season.plan == plan }
+  claim succeeds == is_playable(plan)
+  claim before suggestion(season, _) { season.plan == plan and plan.played.is_empty() }
+  claim before so_far(forecast) { is_for(forecast, plan) }
   claim before proceeds(forecast) { is_for(forecast, plan) }
   claim before extremes(forecast) { is_for(forecast, plan) }
   claim before ending_weeks(forecast) { is_for(forecast, plan) }

@@ -3,12 +3,15 @@ part of forecast
 
 // Each week but the latest has one number of misses, and the latest has all that are left.
 proof fn misses_of_week(plan: Plan, week: Int, end: Int) {
-  require 1 <= week <= plan.latest_week(), 0 <= end <= cards_left(plan).losing_cards() + 1
+  require plan.next_week() <= week <= last_week(plan),
+    0 <= end <= cards_left(plan).losing_cards() + 1
+
+  spec fewest = week - plan.next_week()
   claim range_list(0, end).sum(n => ending_in(plan, week, n))
-    == if end < week {
+    == if end <= fewest {
       0
     } else {
-      range_list(week - 1, if week == plan.latest_week() { end } else { week })
+      range_list(fewest, if week == last_week(plan) { end } else { fewest + 1 })
         .sum(n => shuffles_with(cards_left(plan), n))
     }
 
@@ -16,9 +19,9 @@ proof fn misses_of_week(plan: Plan, week: Int, end: Int) {
 }
 
 proof fn odds_add_up(plan: Plan, endings: [Ending]) {
-  require endings.size == plan.latest_week()
+  require 1 <= endings.size == last_week(plan) - plan.played.size
   require every index, ending in endings {
-    ending.week == index + 1 and has_true_odds(plan, ending)
+    ending.week == plan.next_week() + index and has_true_odds(plan, ending)
   }
 
   claim endings.sum(ending => ending.chance.ways.value()) == factorial(cards_left(plan).size())
@@ -28,9 +31,9 @@ proof fn odds_add_up(plan: Plan, endings: [Ending]) {
 }
 
 proof fn odds_so_far(plan: Plan, endings: [Ending], weeks: Int) {
-  require 0 <= weeks <= endings.size == plan.latest_week()
+  require 0 <= weeks <= endings.size == last_week(plan) - plan.played.size, endings.size >= 1
   require every index, ending in endings {
-    ending.week == index + 1 and has_true_odds(plan, ending)
+    ending.week == plan.next_week() + index and has_true_odds(plan, ending)
   }
 
   claim endings[..weeks].sum(ending => ending.chance.ways.value())
@@ -41,7 +44,7 @@ proof fn odds_so_far(plan: Plan, endings: [Ending], weeks: Int) {
 
   if weeks > 0 {
     odds_so_far(plan, endings, weeks - 1)
-    misses_of_week(plan, weeks, cards_left(plan).losing_cards() + 1)
+    misses_of_week(plan, plan.played.size + weeks, cards_left(plan).losing_cards() + 1)
   }
 }
 
@@ -84,8 +87,8 @@ proof fn range_of_week(
 }
 
 spec fn covers_every_week(plan: Plan, seed: Money, endings: [Ending]) -> Bool {
-  endings.size == plan.latest_week() and every index, ending in endings {
-    ending.week == index + 1 and has_true_range(plan, seed, ending)
+  1 <= endings.size == last_week(plan) - plan.played.size and every index, ending in endings {
+    ending.week == plan.next_week() + index and has_true_range(plan, seed, ending)
   }
 }
 
@@ -98,15 +101,21 @@ proof fn lowest_of_all(plan: Plan, seed: Money, endings: [Ending], worst: Ending
   prove every n in 0..cards_left(plan).losing_cards() + 1 {
     falling_short(plan, seed, lowest, n) == 0
   } by {
-    falls_short_of_more(plan, seed, lowest, endings[week_after(plan, n) - 1].worst.proceeds, n)
+    falls_short_of_more(
+      plan,
+      seed,
+      lowest,
+      endings[week_after(plan, n) - plan.next_week()].worst.proceeds,
+      n,
+    )
   }
 
   one_shuffle_counts(plan, seed, worst.week, lowest + cent)
 }
 
 proof fn none_sooner(plan: Plan, seed: Money, endings: [Ending], week: Int, lowest: Money) {
-  require covers_every_week(plan, seed, endings), 1 <= week <= endings.size
-  require every index in 0..week - 1 { lowest < endings[index].worst.proceeds }
+  require covers_every_week(plan, seed, endings), plan.next_week() <= week <= last_week(plan)
+  require every index in 0..week - plan.next_week() { lowest < endings[index].worst.proceeds }
   claim every earlier in 1..week { not can_fall_short(plan, seed, earlier, lowest + cent) }
 
   prove every n in 0..cards_left(plan).losing_cards() + 1 {
@@ -116,7 +125,7 @@ proof fn none_sooner(plan: Plan, seed: Money, endings: [Ending], week: Int, lowe
       plan,
       seed,
       lowest + cent,
-      endings[week_after(plan, n) - 1].worst.proceeds,
+      endings[week_after(plan, n) - plan.next_week()].worst.proceeds,
       n,
     )
   }
@@ -134,7 +143,7 @@ proof fn highest_of_all(plan: Plan, seed: Money, endings: [Ending], best: Ending
     falls_short_of_more(
       plan,
       seed,
-      endings[week_after(plan, n) - 1].best.proceeds + cent,
+      endings[week_after(plan, n) - plan.next_week()].best.proceeds + cent,
       highest + cent,
       n,
     )

@@ -8,7 +8,8 @@ spec fn slack_after(plan: Plan, seed: Money, week: Int) -> Money {
 }
 
 spec fn is_stretch(plan: Plan, bottom: Money, top: Money) -> Bool {
-  0 <= bottom <= top
+  plan.played.is_empty()
+    and 0 <= bottom <= top
     and every week in 0..plan.latest_week() { top - bottom <= slack_after(plan, top, week) }
 }
 
@@ -56,7 +57,7 @@ proof fn same_proceeds(plan: Plan, bottom: Money, top: Money, seed: Money, weeks
 }
 
 proof fn certain_loss(plan: Plan, seed: Money) {
-  require seed > most_takings
+  require plan.played.is_empty(), seed > most_takings
   claim not is_affordable(plan, seed)
 
   prove every n in 0..cards_left(plan).losing_cards() + 1 {
