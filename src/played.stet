@@ -1,6 +1,7 @@
 // Checks the weeks that have been played, and takes their cards out of the deck.
-import ./money { Amount, dollars }
+import ./money { Amount, Money, dollars }
 import ./plan { Cards, Plan }
+import ./shuffles { are_same_cards, beginnings, rest_is_shuffled, shuffles_over, turn_after }
 
 pub type Mistake = no_opening_jackpot | in_week(week: Int, Fault)
 
@@ -98,4 +99,38 @@ pub proof fn one_card_a_draw(plan: Plan, weeks: Int) {
     one_card_a_draw(plan, weeks - 1)
     prove could_happen(plan, weeks)
   }
+}
+
+// What the cards paid that were turned in this many of the played weeks.
+pub spec fn turned(plan: Plan, weeks: Int) -> [Amount] {
+  if weeks <= 0 { return [] }
+  before = turned(plan, weeks - 1)
+  entry = plan.played.get(weeks - 1) else return before
+  if entry.called_off { before } else { before + [entry.prize else 0] }
+}
+
+// No card returns, or goes missing: those that were turned and those that are left make up the
+// deck.
+pub proof fn no_card_returns(plan: Plan, weeks: Int) {
+  require is_playable(plan), 0 <= weeks <= plan.played.size
+  claim are_same_cards(plan.deck.prizes(), turned(plan, weeks) + prizes_left(plan, weeks))
+
+  if weeks > 0 {
+    no_card_returns(plan, weeks - 1)
+    prove could_happen(plan, weeks)
+  }
+}
+
+// The forecast counts just the shuffles of the whole deck that begin with the cards that were
+// entered. Each order of the cards left stands for equally many of those, so the odds are the same.
+pub proof fn begins_as_entered(plan: Plan, misses: Int, amount: Money) {
+  require is_playable(plan), misses >= 0
+
+  spec entered = turned(plan, plan.played.size)
+  spec left = cards_left(plan)
+  claim turn_after(plan.deck.prizes(), plan.deck.jackpot_cards, entered, misses, amount)
+    == beginnings(entered, left.prizes) * shuffles_over(left, misses, amount)
+
+  no_card_returns(plan, plan.played.size)
+  rest_is_shuffled(plan.deck.prizes(), entered, left, misses, amount)
 }

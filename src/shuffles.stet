@@ -8,7 +8,7 @@ import ./money { Amount, Money, cent }
 import ./plan { Cards }
 import ./tally { AnyAmount, Tally }
 
-part hands, proofs/hands, proofs/shuffles, proofs/turning
+part hands, proofs/hands, proofs/shuffles, proofs/turning, proofs/turned
 
 // `counts` and `per_hand` are indexed by the number of misses.
 pub type Shuffles {
@@ -148,6 +148,25 @@ pub proof fn formula_is_the_game(deck: Cards, misses: Int, amount: Money) {
     == turn_cards(deck.prizes, deck.jackpot_cards, misses, amount)
 
   turns_by_hands(deck.prizes, deck.jackpot_cards, misses, amount)
+}
+
+// The same game, but counting only the orders that begin with cards that pay `turned`. `misses` and
+// `amount` are about the cards that come after those.
+pub spec fn turn_after(
+  left: [Amount],
+  jackpot_cards: Int,
+  turned: [Amount],
+  misses: Int,
+  amount: Money,
+) -> Int {
+  decreases turned.size
+
+  first = turned.first() else return turn_cards(left, jackpot_cards, misses, amount)
+  range_list(0, left.size).sum(at => if left[at] == first {
+    turn_after(left.without(at), jackpot_cards, turned[1..], misses, amount)
+  } else {
+    0
+  })
 }
 
 // Every shuffle with this many misses pays at least `amount` in consolation prizes.
