@@ -1,19 +1,21 @@
 // Puts the books and the shuffles together, to say how a season may end and how likely that is.
 import big { Integer, Nat }
 import ./books {
-  Books, are_books_after, follows_plan, jackpot_after, proceeds_after, tier_at, tier_for,
+  Books, are_books_after, prize_in, follows_plan, jackpot_after, proceeds_after, tier_at, tier_for,
   weekly_books,
 }
 import ./chance { Chance }
 import ./money { Amount, Money, Percent, cent, whole }
 import ./plan { Cards, Plan }
-import ./played { cards_left, check_played, could_happen, is_playable, one_card_a_draw }
+import ./played {
+  cards_left, check_played, could_happen, is_playable, one_card_a_draw, prizes_left,
+}
 import ./shuffles {
-  Shuffles, always_pays, fewer_shuffles_over, more_misses_pay_more, never_exceeds,
-  every_shuffle_is_counted, factorial, shuffles_over, shuffles_with,
+  Shuffles, always_pays, could_be_paid_before, fewer_shuffles_over, more_misses_pay_more,
+  never_exceeds, every_shuffle_is_counted, factorial, shuffles_over, shuffles_with,
 }
 
-part proofs/forecast
+part proofs/forecast, proofs/narrowing
 
 // A plan whose remaining shuffles have been counted. That's the slow part, and serves every opening
 // jackpot.
@@ -196,6 +198,46 @@ pub fn Forecast.average(self) -> Money {
   cents = cents.sub(shuffles.consolation_cents())
   mean = cents.div_rounded(shuffles.all.to_integer(), :half_even) else panic("a deck has an order")
   Money.units(mean.to_int() else panic("a mean is no larger than what it's the mean of"))
+}
+
+// Entering a drawn week that took and spent just what was planned never widens the range of
+// proceeds.
+pub proof fn planned_week_never_widens(
+  before: Plan,
+  after: Plan,
+  seed: Money,
+  lowest: (Money, Money),
+  highest: (Money, Money),
+) {
+  require adds_planned_week(before, after, seed)
+  claim if is_lowest(before, seed, lowest.0) and is_lowest(after, seed, lowest.1) {
+    lowest.0 <= lowest.1
+  }
+
+  claim if is_highest(before, seed, highest.0) and is_highest(after, seed, highest.1) {
+    highest.1 <= highest.0
+  }
+
+  no_new_proceeds(before, after, seed, lowest.0)
+  no_new_proceeds(before, after, seed, highest.0 + cent)
+  if lowest.1 < lowest.0 { more_fall_short(after, seed, lowest.1 + cent, lowest.0) }
+  if highest.0 < highest.1 { more_fall_short(after, seed, highest.0 + cent, highest.1) }
+}
+
+// `after` is `before` with one more week entered. Any card that's left may have been turned in it.
+pub spec fn adds_planned_week(before: Plan, after: Plan, seed: Money) -> Bool {
+  entry = after.played.last() else return false
+  expected = tier_at(before.takings, jackpot_after(before, seed, before.played.size)).weekly
+  after.played == before.played + [entry]
+    and after.deck == before.deck
+    and after.dates == before.dates
+    and after.shares == before.shares
+    and after.expenses == before.expenses
+    and after.takings == before.takings
+    and is_playable(after)
+    and not entry.called_off
+    and entry.takings == expected
+    and (entry.expenses is none or entry.expenses == before.expenses.weekly)
 }
 
 pub spec fn has_true_odds(plan: Plan, ending: Ending) -> Bool {

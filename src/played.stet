@@ -76,7 +76,7 @@ pub spec fn cards_left(plan: Plan) -> Cards {
 }
 
 // What the losing cards pay that are still face down after this many of the played weeks.
-spec fn prizes_left(plan: Plan, weeks: Int) -> [Amount] {
+pub spec fn prizes_left(plan: Plan, weeks: Int) -> [Amount] {
   claim result.size <= plan.deck.losing_cards()
 
   if weeks <= 0 { return plan.deck.prizes() }

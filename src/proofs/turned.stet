@@ -93,3 +93,23 @@ proof fn with_or_without(prizes: [Amount], at: Int, size: Int, amount: Money) {
     prove prizes.without(at) == rest.without(at) + [last]
   }
 }
+
+// Whatever can be paid once a card has been turned could have been paid before, along with it.
+pub proof fn could_be_paid_before(
+  before: Cards,
+  after: Cards,
+  at: Int,
+  misses: Int,
+  amount: Money,
+) {
+  require 0 <= at < before.prizes.size, after.prizes == before.prizes.without(at)
+
+  spec over_before = shuffles_over(before, misses + 1, amount + before.prizes[at])
+  claim if shuffles_over(after, misses, amount) > 0 { over_before > 0 }
+  claim if shuffles_over(after, misses, amount) < shuffles_with(after, misses) {
+    over_before < shuffles_with(before, misses + 1)
+  }
+
+  with_or_without(before.prizes, at, misses + 1, amount + before.prizes[at])
+  at_most_all_hands(after.prizes, misses + 1, amount + before.prizes[at])
+}
