@@ -11,6 +11,8 @@ pub type Fault = too_late | no_takings | called_off_takings | called_off_prize |
 pub fn check_played(plan: Plan) -> Cards {
   claim succeeds == is_playable(plan)
   claim if succeeds { result == cards_left(plan) }
+  claim (fails Mistake.no_opening_jackpot)
+    == (plan.played.size > 0 and plan.opening_jackpot is none)
   claim if fails Mistake.in_week(week, _) {
     not could_happen(plan, week) and every earlier in 1..week { could_happen(plan, earlier) }
   }
