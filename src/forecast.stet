@@ -1,7 +1,7 @@
 // Puts the books and the shuffles together, to say how a season may end and how likely that is.
 import big { Integer, Nat }
 import ./books {
-  Books, are_books_after, prize_in, follows_plan, jackpot_after, proceeds_after, tier_at, tier_for,
+  Books, are_books_after, follows_plan, jackpot_after, prize_in, proceeds_after, tier_at, tier_for,
   weekly_books,
 }
 import ./chance { Chance }
@@ -40,7 +40,6 @@ pub fn Season.new(plan: Plan) -> Season {
 
   cards = check_played(plan)
   proof one_card_a_draw(plan, plan.played.size)
-  prove could_happen(plan, plan.played.size)
   Season { plan, shuffles: Shuffles(cards) }
 }
 

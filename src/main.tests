@@ -146,12 +146,10 @@ test "whatever is mistyped, the message gives its line, and only once" (
 
 test "a mistake in the played weeks is reported with its week, and no report" with scenarios {
   played = `"played": [{ "takings": 712 }, { "takings": 650, "prize": 75 }], "opening_jackpot"`
-  with_tool(() => {
-    expect run_command("-", input: example.replace(`"opening_jackpot"`, played)) == CommandResult {
-      exit_code: 1,
-      stderr: "jackpot: played: week 2 turns a losing card that pays $75.00, but the deck has none left\n",
-    }
-  })
+  expect_refusal(
+    example.utf8_lossy().replace(`"opening_jackpot"`, played),
+    "played: week 2 turns a losing card that pays $75.00, but the deck has none left",
+  )
 }
 
 test "a missing file is reported" with scenarios {

@@ -29,13 +29,11 @@ pub proof fn rest_is_shuffled(
   if turned.first() is some(first) {
     later = turned[1..]
     each = beginnings(later, rest.prizes) * shuffles_over(rest, misses, amount)
-    prove turned + rest.prizes == [first] + (later + rest.prizes)
     prove every at in 0..prizes.size {
       if prizes[at] == first {
         turn_after(prizes.without(at), rest.jackpot_cards, later, misses, amount) == each
       }
     } by {
-      one_less(prizes, at)
       rest_is_shuffled(prizes.without(at), later, rest, misses, amount)
     }
 
@@ -55,13 +53,6 @@ proof fn each_match(prizes: [Amount], prize: Amount, each: Int, end: Int) {
   if end > 0 { each_match(prizes, prize, each, end - 1) }
 }
 
-proof fn one_less(prizes: [Amount], at: Int) {
-  require 0 <= at < prizes.size
-  claim every prize: Amount {
-    prizes.without(at).count_of(prize) == prizes.count_of(prize) - Int(prize == prizes[at])
-  }
-}
-
 proof fn order_is_ignored(a: [Amount], b: [Amount], size: Int, amount: Money) {
   require are_same_cards(a, b)
   decreases a.size
@@ -70,12 +61,9 @@ proof fn order_is_ignored(a: [Amount], b: [Amount], size: Int, amount: Money) {
   if a.last() is some(last) {
     count_of_positive(b, last)
     at = b.find(last) else 0
-    one_less(b, at)
     order_is_ignored(a[..a.size - 1], b.without(at), size, amount)
     order_is_ignored(a[..a.size - 1], b.without(at), size - 1, amount - last)
     with_or_without(b, at, size, amount)
-  } else if b.last() is some(last) {
-    count_of_positive(b, last)
   }
 }
 
@@ -90,7 +78,6 @@ proof fn with_or_without(prizes: [Amount], at: Int, size: Int, amount: Money) {
     last = prizes[prizes.size - 1]
     with_or_without(rest, at, size, amount)
     with_or_without(rest, at, size - 1, amount - last)
-    prove prizes.without(at) == rest.without(at) + [last]
   }
 }
 
