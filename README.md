@@ -6,7 +6,8 @@ card and rolls the jackpot on, and on the final date drawing continues until som
 
 It counts every way that the cards can fall, with no sampling, and reports the odds of each ending
 week, the proceeds, the largest opening jackpot that the charity can afford, and the most that it
-could lose with that jackpot.
+could lose with that jackpot. Once the season has begun, enter each week as it's played to get the
+forecast from there.
 
 ## Running it
 
@@ -43,10 +44,11 @@ have four decimal places.
 | `shares.jackpot_percent` | The part of each week's takings that's added to the jackpot | required |
 | `shares.raffle_winner_percent` | The part that's paid to that week's raffle winner | 0 |
 | `shares.fee_percent` | The part that's an expense, such as a license fee | 0 |
-| `expenses.setup`, `expenses.weekly` | Paid once, and for each week played | 0 |
+| `expenses.setup`, `expenses.weekly` | Paid once, and for each week with a draw | 0 |
 | `takings` | Rows that rise from 0: once the jackpot reaches `from_jackpot`, expect `weekly` | required |
-| `opening_jackpot` | The seed to report the proceeds for | the suggested one |
+| `opening_jackpot` | The seed to report the proceeds for | the suggested one, until a week is played |
 | `loss_limit_percent` | The largest chance of an overall loss that you accept, below 100 | required |
+| `played` | The weeks that are over, as [below](#a-season-thats-under-way) | none |
 
 Time and memory grow with the number of different totals that the consolation prizes can add up to,
 leaving out the deck's commonest card. An ordinary plan takes a fraction of a second, even if 20 of
@@ -56,16 +58,71 @@ Rounding their prizes to whole dollars makes such a plan nearly a hundred times 
 1,000 can take 15 seconds or more if most of its cards pay, or if the season runs for many years and
 its takings go up and down.
 
+## A season that's under way
+
+Give the plan its `opening_jackpot`, and add an entry to `played` for each week from the first date,
+in order. The jackpot wasn't won in any of them.
+
+    "played": [
+      { "takings": 712 },
+      { "takings": 655.55, "prize": 250, "expenses": 85 },
+      { "called_off": true }
+    ]
+
+| Field | Meaning | If left out |
+|-|-|-|
+| `takings` | What the week really took. The plan's percentages share it out | required, unless called off |
+| `prize` | What the turned card paid. One losing card that pays just that leaves the deck | 0 |
+| `expenses` | Replaces `expenses.weekly` for that week. The fee is still added | `expenses.weekly`, or 0 if called off |
+| `called_off` | No card was turned, and nothing was taken. The week keeps its number, and the final date doesn't move | `false` |
+
+[The example with those weeks](examples/under-way.json) gives [this report](examples/under-way.txt).
+The seed is spent, so in place of the suggestion it has:
+
+    THE SEASON SO FAR
+    Week        Date  Takings  Expected  Card paid    Jackpot  Proceeds
+    1     2027-02-05  $712.00   $600.00      $0.00    $784.80   -$71.80
+    2     2027-02-12  $655.55   $600.00    $250.00  $1,047.02   -$95.40
+    3     2027-02-19    $0.00     $0.00    no draw  $1,047.02   -$95.40
+
+    Takings so far are $1,367.55, against $1,200.00 expected.
+    The deck now has 52 cards, and $750.00 of consolation prizes.
+    The next draw is on 2027-02-26 (week 4).
+
+*Expected* is what your rows of `takings` give for the jackpot that the week really started with.
+*Jackpot* and *Proceeds* stand as after that week, setup included.
+
+In the rest of the report, amounts cover the whole season, played weeks included, and a loss is
+still proceeds below the opening jackpot. Chances are as of now. Weeks to come take what your rows
+give as the real jackpot grows, and the table of ending weeks starts at the next draw.
+
+These mistakes exit with 1 and give no report. The last three name the earliest week at fault.
+
+- Weeks played, but no `opening_jackpot`.
+- An entry for the final week or later, since that night ends the season.
+- A card that the deck no longer has, or never had, even one that pays nothing.
+- A drawn week without `takings`, or a called-off week with `takings` or `prize`.
+
+The entries' `expenses` may add up to $90 quadrillion at most, so that the books can't overflow.
+
 ## What's proved
 
 These hold for every plan that the program accepts, in any run that finishes.
 
-- On every course, takings and seed money equal prizes, expenses and proceeds, to the cent. The
-  jackpot is never less than its seed. Each week takes what its row of `takings` says, and each
+- On every course, takings and seed money equal prizes, expenses and proceeds, to the cent, with
+  played and forecast weeks together. The jackpot is never less than its seed. A played week takes,
+  pays and spends what was entered, and a week to come takes what its row of `takings` says. Each
   share and expense goes to its own line of the books.
 - A removed card never returns: the counts behind the odds are exactly those of turning the cards
-  one at a time, and taking each one out. They add up to the number of ways to shuffle the deck.
-- Each ending week's odds are its share of the shuffles. They add up to exactly 1 by the final date.
+  one at a time, and taking each one out. They add up to the number of ways to shuffle the cards
+  that are left.
+- The forecast counts just the shuffles of the whole deck that begin with the cards you've entered.
+  Those cards and the ones that are left make up the deck exactly, so none of them returns.
+- Entering a drawn week that took and spent just what was planned never widens the range of
+  proceeds, whichever card was turned.
+- A plan that has been read gets no report just when it has one of the four mistakes above, and a
+  week that's named is the earliest at fault. A played week's Expected is right for its real jackpot.
+- Each remaining week's odds are its share of the shuffles. They add up to exactly 1 by the final date.
   The draws are seven days apart from the first date, and the final week falls on the final date.
 - No season ends outside the range of proceeds, and both ends of it can happen. That holds for each
   ending week's range too. The "9 in 10", "half" and "1 in 10" figures are right to the cent.
@@ -81,21 +138,23 @@ These hold for every plan that the program accepts, in any run that finishes.
   only if its whole report was written.
 
 **Where the proofs stop.** They start from the plan as it was read. They take the rules of the game
-from the formulas at the ends of src/books.stet, src/shuffles.stet and src/forecast.stet. They end at
-exact amounts, counts and dates, and at the words named above. Writing those as dollars, fractions
-and percentages, and putting them in their places on the page, is only tested.
+from the formulas at the ends of src/books.stet, src/played.stet, src/shuffles.stet and
+src/forecast.stet. They end at exact amounts, counts and dates, and at the words named above. Writing
+those as dollars, fractions and percentages, and putting them in their places on the page, is only
+tested.
 
 ## What's only tested
 
 - The printed report. Tests read it back, add up its books, and compare each figure with a separate
   model that plays the season card by card. They draw small games whose amounts are a few cents, and
   decks of 52 to 54 cards with a club's amounts. Both have fractional percentages and several cards
-  of a kind. A full deck has up to three kinds of consolation card.
+  of a kind. A full deck has up to three kinds of consolation card. Both are also played for up to
+  eight weeks, which checks the table of the season so far and the totals below it.
 - That the formulas are the game's rules, by the same model. On decks of up to five cards, it also
   tries every opening jackpot.
 - The average, and that the books show the earliest week when several tie, by the same model.
 - Reading a plan, the messages, and exit codes 1, 2 and 3. A test mistypes the example at random,
-  and checks that each message gives its line just once.
+  and checks that each message gives its line just once. A mistake that names a week has no line.
 - That the program finishes, and that the largest plans don't overflow.
 
 ## What's checked at run time
