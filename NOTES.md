@@ -1,9 +1,10 @@
 # Notes
 
 ## Open questions
-- Is it all right to refuse played weeks whose `expenses` add up to more than $90 quadrillion? The
-  ticket gives no such limit. But called-off weeks use no cards, so over 90,000 of them at a
-  trillion each would overflow the books. Such a plan exits with 1, and says why.
+- What should be suggested when the rounded jackpot is over my limit? A smaller jackpot can draw a
+  smaller crowd, so $980.00 may be safe where $750.00 is a certain loss. Rounding would then break
+  rule 5, so the report is as without `round_suggestion_to`, and its "Take care" lines give the range
+  that's safe. It doesn't look for a still smaller multiple that's affordable.
 
 ## Rules that must always hold
 1. On every course of the season, takings and seed money equal prizes, expenses and proceeds, to the
@@ -13,8 +14,10 @@
 3. Somebody wins the jackpot by the final date: the odds of the weeks that remain add up to
    exactly 1.
 4. No season ends outside the reported range of proceeds, and both ends of it can happen.
-5. The suggested opening jackpot keeps the exact chance of an overall loss within my limit.
-6. No larger opening jackpot does, and I'm told that none is affordable only when that's so.
+5. The suggested opening jackpot keeps the exact chance of an overall loss within my limit, whether
+   or not it's rounded.
+6. I'm told the largest opening jackpot that does, to the cent, and the suggestion is never more than
+   that. I'm told that none is affordable only when that's so.
 7. No season that opens with the suggested jackpot loses more than I'm told, and one that ends in
    the named week loses exactly that much.
 8. I'm told that I lose nothing only when no course makes a loss.
@@ -22,6 +25,8 @@
 10. The forecast counts just the shuffles that begin with the cards I've entered.
 11. Entering a drawn week that took and spent just what was planned never widens the range of
     proceeds.
+12. A plan without `round_suggestion_to` has the largest affordable jackpot as its suggestion, and a
+    report that says nothing of rounding. An `opening_jackpot` that I give is never rounded.
 
 ## Other rules
 - The seed is the charity's own money, so a loss is proceeds below it. Breaking even isn't a loss.
@@ -40,6 +45,8 @@
 - The suggestion says the most that can be lost: the suggested jackpot less the lowest proceeds of a
   season that opens with it, whatever `opening_jackpot` the plan gives. That can be more than the
   jackpot itself. A suggestion of $0.00 has this line, and one of NONE doesn't.
+- Below a rounded suggestion, the last lines speak only of smaller jackpots. One that lies between it
+  and the largest affordable may be over the limit, with no warning.
 - If no opening jackpot is affordable and the plan gives none, the report is for $0.00. A report
   exits with 0, even when it's over the limit.
 - If several weeks tie for the worst loss, or the worst or the best course, the earliest is shown.
