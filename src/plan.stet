@@ -1,7 +1,7 @@
 // What the treasurer supplies. Each type's rules are tested as the plan is read.
 import json { Json }
 import time
-import ./money { Amount, Money, Percent, Points, max_amount }
+import ./money { Amount, Money, Percent, Points, cent, max_amount }
 
 pub const max_cards = 1000
 
@@ -14,11 +14,14 @@ pub data Plan {
   expenses: Expenses = Expenses {},
   takings: Tiers,
   opening_jackpot: Amount?,
+  round_suggestion_to: RoundingUnit? = none,
   loss_limit_percent: LossLimit,
   played: Played = [],
 }
 
 pub Plan is Json
+
+pub type RoundingUnit = Money where cent <= it <= max_amount, "must be from 0.01 to a trillion"
 
 // With a limit of 100%, every opening jackpot would be affordable, and none the largest.
 pub type LossLimit = Points where 0 <= it < 100, "must be at least 0 and less than 100"
