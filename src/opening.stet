@@ -35,7 +35,39 @@ pub spec fn none_is_affordable(plan: Plan) -> Bool {
   }
 }
 
-pub fn largest_affordable(season: Season) -> Money? {
+// The seed to suggest is the largest affordable one, rounded down if the plan asks for that and the
+// rounded one is above zero and affordable.
+pub spec fn suggested_seed(plan: Plan, largest: Money) -> Money {
+  unit = plan.round_suggestion_to else return largest
+  rounded = unit * (largest.units / unit.units)
+  if rounded > 0 and is_affordable(plan, rounded) { rounded } else { largest }
+}
+
+// `seed` is the opening jackpot to suggest, and `largest` is the largest affordable one.
+pub data Suggestion { seed: Money, largest: Money }
+
+pub spec fn is_right_suggestion(plan: Plan, suggested: Suggestion?) -> Bool {
+  Suggestion { seed, largest } = suggested else return none_is_affordable(plan)
+  is_largest_affordable(plan, largest) and seed == suggested_seed(plan, largest)
+}
+
+pub fn suggest(season: Season) -> Suggestion? {
+  require season.plan.played.is_empty()
+  claim is_right_suggestion(season.plan, result)
+
+  largest = try largest_affordable(season)
+  Suggestion { seed: round_for_poster(season, largest), largest }
+}
+
+fn round_for_poster(season: Season, largest: Money) -> Money {
+  unit = season.plan.round_suggestion_to else return largest
+  rounded = largest - Money.units(largest.units % unit.units)
+
+  // A smaller seed may draw a smaller crowd, so the rounded one can be over the limit.
+  if rounded > 0 and repays(season.forecast(rounded), rounded) { rounded } else { largest }
+}
+
+fn largest_affordable(season: Season) -> Money? {
   require season.plan.played.is_empty()
   claim if result is some(largest) { largest >= 0 and is_affordable(season.plan, largest) }
   claim every seed: Money {

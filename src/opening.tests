@@ -1,4 +1,5 @@
 import ./games { SmallGame, plan_for }
+import ./plan { RoundingUnit }
 
 // Four cards over four weeks, where the charity keeps half of the takings.
 fn season_with(takings: Str, limit: Str) -> Season {
@@ -31,6 +32,27 @@ test "a large jackpot may be affordable when a smaller one isn't" {
   )
   expect largest_affordable(season) == 980
   expect largest_unaffordable(season, 980) == 899.99
+}
+
+test "the suggestion is rounded down only to a jackpot that's affordable" {
+  // Just $900 to $980 is affordable.
+  plan = season_with(
+    `[{ "from_jackpot": 0, "weekly": 10 }, { "from_jackpot": 900, "weekly": 2000 }]`,
+    "0",
+  ).plan
+  (unit, seed): (RoundingUnit, Money) = each(
+    (0.01, 980),
+    (0.03, 979.98),
+    (50, 950),
+    (900, 900),
+    (899.99, 980),
+    (250, 980),
+    (980, 980),
+    (980.01, 980),
+    (1_000_000_000_000, 980),
+  )
+  expect suggest(Season(Plan { ..plan, round_suggestion_to: unit }))
+    == Suggestion { seed, largest: 980 }
 }
 
 test "nothing is affordable if the expenses alone make a loss too likely" {

@@ -8,8 +8,8 @@ import ./forecast {
 }
 import ./money { Money, cent, dollars }
 import ./opening {
-  is_affordable, is_largest_affordable, largest_affordable, largest_unaffordable,
-  none_is_affordable,
+  Suggestion, is_affordable, is_largest_affordable, is_right_suggestion, largest_unaffordable,
+  none_is_affordable, suggest, suggested_seed,
 }
 import ./plan { Plan }
 import ./played { is_playable }
@@ -26,7 +26,7 @@ pub fn write(plan: Plan) -> Text {
 
   // Once a week has been played, the seed is spent and there's nothing to suggest.
   is_under_way = not plan.played.is_empty()
-  suggested = if is_under_way { none } else { largest_affordable(season) }
+  suggested = if is_under_way { none } else { suggest(season) }
   forecast = season.forecast(seed_to_report(plan, suggested))
   sections = [
     heading(plan),
@@ -44,13 +44,14 @@ spec fn is_for(forecast: Forecast, plan: Plan) -> Bool {
     and if plan.opening_jackpot is some(chosen) {
       forecast.seed == chosen
     } else {
-      is_largest_affordable(plan, forecast.seed)
-        or (none_is_affordable(plan) and forecast.seed == 0)
+      (none_is_affordable(plan) and forecast.seed == 0) or any largest: Money {
+        is_largest_affordable(plan, largest) and forecast.seed == suggested_seed(plan, largest)
+      }
     }
 }
 
-fn seed_to_report(plan: Plan, suggested: Money?) -> Money {
-  if plan.opening_jackpot is some(chosen) { chosen } else { suggested else 0 }
+fn seed_to_report(plan: Plan, suggested: Suggestion?) -> Money {
+  if plan.opening_jackpot is some(chosen) { chosen } else { suggested?.seed else 0 }
 }
 
 fn heading(plan: Plan) -> Text {
@@ -100,36 +101,48 @@ fn so_far(forecast: Forecast) -> Text {
     """
 }
 
-fn suggestion(season: Season, suggested: Money?) -> Text {
-  proved require if suggested is some(largest) {
-    is_largest_affordable(season.plan, largest)
-  } else {
-    none_is_affordable(season.plan)
-  }
+fn suggestion(season: Season, suggested: Suggestion?) -> Text {
+  proved require is_right_suggestion(season.plan, suggested)
 
-  claim if suggested is some(largest) {
-    result.starts_with("LARGEST AFFORDABLE OPENING JACKPOT: {dollars(largest)}\n")
+  // The largest affordable jackpot is always told, whether or not it's the suggested one.
+  claim if suggested is some(Suggestion { seed, largest }) {
+    if seed == largest {
+      result.starts_with("LARGEST AFFORDABLE OPENING JACKPOT: {dollars(largest)}\n")
+    } else {
+      result.starts_with(
+        "SUGGESTED OPENING JACKPOT: {dollars(seed)}\nThe largest affordable is {dollars(largest)},"
+      )
+    }
   } else {
     result.starts_with("LARGEST AFFORDABLE OPENING JACKPOT: NONE\n")
   }
 
   // A suggested jackpot comes with its own worst loss, whatever the plan opens with.
-  claim if suggested is some(largest) {
+  claim if suggested is some(Suggestion { seed, .. }) {
     any worst_loss(forecast) returned line {
-      forecast.season == season and forecast.seed == largest and result.contains("\n{line}\n")
+      forecast.season == season and forecast.seed == seed and result.contains("\n{line}\n")
     }
   }
 
   title = "LARGEST AFFORDABLE OPENING JACKPOT"
-  seed = suggested else return """
+  Suggestion { seed, largest } = suggested else return """
     {title}: NONE
     No opening jackpot keeps the chance of an overall loss within {limit(season.plan)}.
     Starting from $0.00, it is {exactly(season.forecast(0).chance_of_loss())}.
 
     """
+  headline = if season.plan.round_suggestion_to is some(unit) and seed < largest {
+    """
+      SUGGESTED OPENING JACKPOT: {dollars(seed)}
+      The largest affordable is {dollars(largest)}, and you asked for a multiple of {dollars(unit)}.
+      """
+  } else {
+    "{title}: {dollars(largest)}"
+  }
+
   forecast = season.forecast(seed)
   """
-    {title}: {dollars(seed)}
+    {headline}
     Your limit on the chance of an overall loss is {limit(season.plan)}.
     With this jackpot, the chance is {exactly(forecast.chance_of_loss())}.
     {worst_loss(forecast)}

@@ -23,13 +23,31 @@ test "if nothing is affordable, the report says so and starts from an empty jack
   expect text.contains("That is OVER your limit of 1.5%.")
 }
 
+// Few people come until the jackpot reaches this size.
+fn with_crowd_from(from_jackpot: Amount) -> Plan {
+  takings: List<Tier> = [Tier { from_jackpot: 0, weekly: 100 }, Tier { from_jackpot, weekly: 4000 }]
+  Plan { ..unseeded(), takings }
+}
+
 test "the report warns when a smaller jackpot is too risky" {
-  takings: List<Tier> = [
-    Tier { from_jackpot: 0, weekly: 100 },
-    Tier { from_jackpot: 2000, weekly: 4000 },
-  ]
-  text = write(Plan { ..unseeded(), takings })
+  text = write(with_crowd_from(2000))
   expect text.contains("Anything from $1,960.00 to $5,170.00 is within the limit")
+}
+
+test "a rounded suggestion's warning is about jackpots smaller than itself" {
+  text = write(Plan { ..with_crowd_from(2000), round_suggestion_to: 1000 })
+  expect text.contains("SUGGESTED OPENING JACKPOT: $5,000.00\nThe largest affordable is $5,170.00,")
+  expect text.contains("Anything from $1,960.00 to $5,000.00 is within the limit")
+  expect text.contains("PROCEEDS, WITH AN OPENING JACKPOT OF $5,000.00\n")
+}
+
+test "if the rounded jackpot is over the limit, the report is as without rounding" {
+  plan = with_crowd_from(5100)
+  expect write(Plan { ..plan, opening_jackpot: 5000 }).contains("That is OVER your limit")
+
+  text = write(Plan { ..plan, round_suggestion_to: 1000 })
+  expect text == write(plan)
+  expect text.contains("Anything from $5,100.00 to $5,170.00 is within the limit")
 }
 
 test "the worst loss is the suggested jackpot's, whatever the plan opens with" {
