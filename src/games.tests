@@ -140,6 +140,7 @@ pub fn plan_for(game: Game, opening_jackpot: Int? = none) -> Plan {
     ((from, weekly)) => "\{\"from_jackpot\": {amount(from)}, \"weekly\": {amount(weekly)}}"
   )
   opening = if opening_jackpot is some(seed) { "\"opening_jackpot\": {amount(seed)}," } else { "" }
+  rounding = game.round_to.map(unit => "\"round_suggestion_to\": {amount(unit)},") else ""
   Plan.parse("""
     \{
       "deck": \{
@@ -156,6 +157,7 @@ pub fn plan_for(game: Game, opening_jackpot: Int? = none) -> Plan {
       "expenses": \{ "setup": {amount(game.setup)}, "weekly": {amount(game.weekly)} },
       "takings": [{rows.join(", ")}],
       {opening}
+      {rounding}
       "played": [{game.played.map(night => entry_for(night)).join(", ")}],
       "loss_limit_percent": {percentage(game.limit)}
     }

@@ -20,6 +20,7 @@ pub data Game {
   tiers: List<(Int, Int)>,  // Each row's jackpot size and takings.
   limit: Int,
   played: List<Night> = [],
+  round_to: Int? = none,
 }
 
 // A week that has been played. It has no draw if it was called off.
@@ -96,6 +97,14 @@ pub fn Game.is_at_most(self, count: Nat, millionths: Int) -> Bool {
 
 pub fn Game.is_affordable(self, seed: Int) -> Bool {
   @is_at_most(how_often(@courses(seed), course => course.is_loss()), @limit)
+}
+
+// What's suggested, if this is the largest affordable seed.
+pub fn Game.suggestion(self, largest: Int) -> Int {
+  multiple = @round_to else return largest
+  var rounded = largest
+  while rounded % multiple != 0 { rounded -= 1 }
+  if rounded == 0 or not @is_affordable(rounded) { largest } else { rounded }
 }
 
 // Whether this is the mean of the proceeds, to half a cent.

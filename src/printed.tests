@@ -72,10 +72,15 @@ fn expect_suggestion(text: Str, game: Game) -> Int? {
   }
 
   seed = cents(figure)
+  is_rounded = text.starts_with("SUGGESTED OPENING JACKPOT: ")
+  largest = if is_rounded { expect_rounding(text.lines()[1], game) } else { seed }
+  expect game.is_affordable(largest) and not game.is_affordable(largest + 1)
+  expect seed == game.suggestion(largest) and is_rounded == (seed < largest)
+  expect is_rounded or text.starts_with("LARGEST AFFORDABLE OPENING JACKPOT: ")
+
   courses = game.courses(seed)
   expect expect_risk(after(text, "With this jackpot, the chance is"), game, courses)
-  expect_worst_loss(text.lines()[3], courses)
-  expect not game.is_affordable(seed + 1)
+  expect_worst_loss(text.lines()[if is_rounded { 4 } else { 3 }], courses)
   if text.contains("Take care") {
     safe = after(text, "Anything from")
     risky = after(text, "but at")
@@ -88,6 +93,15 @@ fn expect_suggestion(text: Str, game: Game) -> Int? {
   }
 
   seed
+}
+
+// Returns the largest affordable jackpot.
+fn expect_rounding(line: Str, game: Game) -> Int {
+  largest = after(line, "affordable is")[0].trim_suffix(",")
+  unit = after(line, "multiple of")[0].trim_suffix(".")
+  expect line == "The largest affordable is {largest}, and you asked for a multiple of {unit}."
+  expect cents(unit) == game.round_to
+  cents(largest)
 }
 
 fn expect_worst_loss(line: Str, courses: Courses) {

@@ -143,6 +143,43 @@ test "a full deck's report is the model's too, with a club's amounts" (
   expect_true_report(write(plan_for(game, seed)), game, seed)
 }
 
+type SmallUnit = Int where 1 <= it <= 20
+type ClubUnit = Int where 1 <= it <= 1000_00
+
+test "a rounded suggestion's report is the model's" (
+  small: SmallGame,
+  unit: SmallUnit,
+  chosen: Takings?,
+) {
+  game = Game { ..small.game(), round_to: unit }
+  seed = chosen.map(cents => Int(cents))
+  expect_true_report(write(plan_for(game, seed)), game, seed)
+}
+
+test "a full deck's rounded suggestion is the model's too" (club: ClubGame, unit: ClubUnit) {
+  game = Game { ..club.game(), round_to: unit }
+  expect_true_report(write(plan_for(game)), game, none)
+}
+
+test "no rounding puts the suggestion over the limit, where affordable jackpots have gaps" {
+  // Up to 25 cents is affordable, and then 80 to 100.
+  game = Game { ..plain_game, tiers: [(0, 50), (80, 200)], limit: 0, round_to: each(1..=101) }
+  text = write(plan_for(game))
+  expect text.contains("That is within your limit")
+  expect_true_report(text, game, none)
+}
+
+test "rounding changes nothing in a season that's under way" (
+  small: SmallGame,
+  turns: Turns,
+  seed: Takings,
+  unit: SmallUnit,
+) {
+  game = played_on(small.game(), turns)
+  if game.played.is_empty() { return }
+  expect write(plan_for(Game { ..game, round_to: unit }, seed)) == write(plan_for(game, seed))
+}
+
 test "every figure of a season that's under way is the model's" (
   small: SmallGame,
   turns: Turns,
