@@ -33,6 +33,19 @@ text = report(
 assert "AFFORDABLE OPENING JACKPOT: $1,000,000,000,000,000.00" in text
 assert "At worst you lose $999,000,000,000,000.00, if the season ends in week 1." in text
 
+# The largest rounding, of a suggestion that's a dollar short of that.
+text = report(
+    {"cards": 1000},
+    shares={"jackpot_percent": 0},
+    expenses={"setup": 1},
+    takings=[{"from_jackpot": 0, "weekly": TRILLION}],
+    round_suggestion_to=TRILLION,
+    loss_limit_percent=99.9999,
+)
+assert "SUGGESTED OPENING JACKPOT: $999,000,000,000,000.00" in text
+assert "The largest affordable is $999,999,999,999,999.00," in text
+assert "At worst you lose $998,000,000,000,001.00, if the season ends in week 1." in text
+
 # The most that it can lose: the setup, 1,000 weeks, 999 prizes and the seed, at a trillion each.
 text = report(
     {"cards": 1000, "consolation": [{"cards": 999, "prize": TRILLION}]},
