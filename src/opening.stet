@@ -55,6 +55,19 @@ pub fn suggest(season: Season) -> Suggestion? {
   require season.plan.played.is_empty()
   claim is_right_suggestion(season.plan, result)
 
+  // However it's rounded, the suggestion is within the limit, and no more than the largest that is.
+  claim if result is some(Suggestion { seed, largest }) {
+    0 <= seed <= largest and is_affordable(season.plan, seed)
+  }
+
+  // Rounding leaves a multiple of what was asked for, never zero, and takes off less than one more.
+  claim if result is some(Suggestion { seed, largest }) and seed != largest {
+    season.plan.round_suggestion_to is some(unit)
+      and seed.units % unit.units == 0
+      and 0 < seed
+      and largest - seed < unit
+  }
+
   largest = try largest_affordable(season)
   Suggestion { seed: round_for_poster(season, largest), largest }
 }

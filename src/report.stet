@@ -124,6 +124,13 @@ fn suggestion(season: Season, suggested: Suggestion?) -> Text {
     }
   }
 
+  // The warning is about jackpots that are smaller than the suggested one.
+  claim if suggested is some(Suggestion { seed, .. }) {
+    any smaller_seeds(_, ceiling) returned lines {
+      ceiling == seed and result.ends_with("\n{lines}\n")
+    }
+  }
+
   title = "LARGEST AFFORDABLE OPENING JACKPOT"
   Suggestion { seed, largest } = suggested else return """
     {title}: NONE
