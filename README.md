@@ -47,6 +47,7 @@ have four decimal places.
 | `expenses.setup`, `expenses.weekly` | Paid once, and for each week with a draw | 0 |
 | `takings` | Rows that rise from 0: once the jackpot reaches `from_jackpot`, expect `weekly` | required |
 | `opening_jackpot` | The seed to report the proceeds for | the suggested one, until a week is played |
+| `round_suggestion_to` | Rounds the suggestion down to a multiple of this, from $0.01 up, as [below](#rounding-the-suggestion) | not rounded |
 | `loss_limit_percent` | The largest chance of an overall loss that you accept, below 100 | required |
 | `played` | The weeks that are over, as [below](#a-season-thats-under-way) | none |
 
@@ -57,6 +58,28 @@ if they pay up to $100, 30 seconds and 2.5 GB up to $1,000, and may use up the m
 Rounding their prizes to whole dollars makes such a plan nearly a hundred times cheaper. A deck of
 1,000 can take 15 seconds or more if most of its cards pay, or if the season runs for many years and
 its takings go up and down.
+
+## Rounding the suggestion
+
+To get a sum for the poster, give `round_suggestion_to`. With `"round_suggestion_to": 50`, the
+example has:
+
+    SUGGESTED OPENING JACKPOT: $300.00
+    The largest affordable is $325.00, and you asked for a multiple of $50.00.
+    Your limit on the chance of an overall loss is 5%.
+    With this jackpot, the chance is 4.29% (exactly 54277/1265004).
+    At worst you lose $475.00, if the season ends in week 3.
+    Every smaller opening jackpot is within the limit too.
+
+The last three lines are for the rounded jackpot. So is the rest of the report, unless the plan gives
+an `opening_jackpot`, which is never rounded. The report is the same as without the field if:
+
+- Rounding would change nothing, or would leave $0.00.
+- No opening jackpot is affordable, or the season is under way.
+- The rounded jackpot would be over your limit, because it draws a smaller crowd. The report's "Take
+  care" lines then give the range that's safe, so try a multiple that falls inside it.
+
+An amount below $0.01 or above a trillion is a mistake in any plan, and exits with 1.
 
 ## A season that's under way
 
@@ -126,22 +149,26 @@ These hold for every plan that the program accepts, in any run that finishes.
   The draws are seven days apart from the first date, and the final week falls on the final date.
 - No season ends outside the range of proceeds, and both ends of it can happen. That holds for each
   ending week's range too. The "9 in 10", "half" and "1 in 10" figures are right to the cent.
-- The suggested opening jackpot keeps the exact chance of a loss within the limit, and no larger one
-  does. None is suggested only if none is affordable.
+- The suggested opening jackpot keeps the exact chance of a loss within the limit, rounded or not.
+  The largest one that does is always told, and the suggestion is never more. None is suggested only
+  if none is affordable.
+- The suggestion is the largest affordable jackpot rounded down to your multiple, just when you give
+  one and the result is affordable and above $0.00. Otherwise it's the largest affordable itself.
 - No season that opens with the suggested jackpot loses more than its worst loss. One that ends in
   the named week loses exactly that much, and none that ends sooner does. The line says that you
   lose nothing just when no course makes a loss.
-- If a smaller opening jackpot would be over the limit, the largest such is found. The warning is
-  made just when there is one, and the verdict is "OVER" just when the reported jackpot is over.
+- If an opening jackpot below the suggested one would be over the limit, the largest such is found.
+  The warning is made just when there is one, and the verdict is "OVER" just when the reported
+  jackpot is over.
 - The tables are worked out for the plan's opening jackpot, or else the suggested one. The lines of
   the books that go out add up to those that come in. Once a plan is accepted, the exit code is 0
   only if its whole report was written.
 
 **Where the proofs stop.** They start from the plan as it was read. They take the rules of the game
 from the formulas at the ends of src/books.stet, src/played.stet, src/shuffles.stet and
-src/forecast.stet. They end at exact amounts, counts and dates, and at the words named above. Writing
-those as dollars, fractions and percentages, and putting them in their places on the page, is only
-tested.
+src/forecast.stet, and those for the suggestion from the top of src/opening.stet. They end at exact
+amounts, counts and dates, and at the words named above. Writing those as dollars, fractions and
+percentages, and putting them in their places on the page, is only tested.
 
 ## What's only tested
 
@@ -149,7 +176,8 @@ tested.
   model that plays the season card by card. They draw small games whose amounts are a few cents, and
   decks of 52 to 54 cards with a club's amounts. Both have fractional percentages and several cards
   of a kind. A full deck has up to three kinds of consolation card. Both are also played for up to
-  eight weeks, which checks the table of the season so far and the totals below it.
+  eight weeks, which checks the table of the season so far and the totals below it. Both are
+  also run with a rounded suggestion.
 - That the formulas are the game's rules, by the same model. On decks of up to five cards, it also
   tries every opening jackpot.
 - The average, and that the books show the earliest week when several tie, by the same model.
