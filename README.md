@@ -132,43 +132,56 @@ The entries' `expenses` may add up to $90 quadrillion at most, so that the books
 
 These hold for every plan that the program accepts, in any run that finishes.
 
+**The money**
+
 - On every course, takings and seed money equal prizes, expenses and proceeds, to the cent, with
-  played and forecast weeks together. The jackpot is never less than its seed. A played week takes,
-  pays and spends what was entered, and a week to come takes what its row of `takings` says. Each
-  share and expense goes to its own line of the books.
-- A removed card never returns: the counts behind the odds are exactly those of turning the cards
-  one at a time, and taking each one out. They add up to the number of ways to shuffle the cards
-  that are left.
-- The forecast counts just the shuffles of the whole deck that begin with the cards you've entered.
-  Those cards and the ones that are left make up the deck exactly, so none of them returns.
-- Entering a drawn week that took and spent just what was planned never widens the range of
-  proceeds, whichever card was turned.
-- A plan that has been read gets no report just when it has one of the four mistakes above, and a
-  week that's named is the earliest at fault. A played week's Expected is right for its real jackpot.
-- Each remaining week's odds are its share of the shuffles. They add up to exactly 1 by the final date.
-  The draws are seven days apart from the first date, and the final week falls on the final date.
+  played and forecast weeks together. Each share and expense goes to its own line of the books.
+- A played week takes, pays and spends what was entered. A week to come takes what its row of
+  `takings` says. The jackpot is never less than its seed.
 - No season ends outside the range of proceeds, and both ends of it can happen. That holds for each
   ending week's range too. The "9 in 10", "half" and "1 in 10" figures are right to the cent.
-- The suggested opening jackpot keeps the exact chance of a loss within the limit, rounded or not.
-  The largest one that does is always told, and the suggestion is never more. None is suggested only
-  if none is affordable.
-- The suggestion is the largest affordable jackpot rounded down to your multiple, just when you give
-  one and the result is affordable and above $0.00. Otherwise it's the largest affordable itself.
-- No season that opens with the suggested jackpot loses more than its worst loss. One that ends in
-  the named week loses exactly that much, and none that ends sooner does. The line says that you
-  lose nothing just when no course makes a loss.
-- If an opening jackpot below the suggested one would be over the limit, the largest such is found.
-  The warning is made just when there is one, and the verdict is "OVER" just when the reported
-  jackpot is over.
-- The tables are worked out for the plan's opening jackpot, or else the suggested one. The lines of
-  the books that go out add up to those that come in. Once a plan is accepted, the exit code is 0
-  only if its whole report was written.
+- The tables are worked out for the plan's opening jackpot, or else the suggested one, or else $0.00.
+  The verdict is "OVER" just when that jackpot is over your limit.
 
-**Where the proofs stop.** They start from the plan as it was read. They take the rules of the game
-from the formulas at the ends of src/books.stet, src/played.stet, src/shuffles.stet and
-src/forecast.stet, and those for the suggestion from the top of src/opening.stet. They end at exact
-amounts, counts and dates, and at the words named above. Writing those as dollars, fractions and
-percentages, and putting them in their places on the page, is only tested.
+**The cards and the odds**
+
+- A removed card never returns: the odds are exactly those of turning the cards one at a time, and
+  taking each one out.
+- Each remaining week's odds are exact, and they add up to 1 by the final date.
+- The draws are seven days apart from the first date, and the final week falls on the final date.
+
+**The suggestion,** which is made only while no week has been played
+
+- The suggested opening jackpot keeps the exact chance of a loss within your limit, rounded or not.
+- You're told the largest jackpot that does, to the cent, and the suggestion is never more. The
+  report says NONE only if no jackpot is affordable.
+- If you give a multiple, the suggestion is the largest affordable jackpot rounded down to it, as
+  long as that's affordable and above $0.00. Otherwise it's the largest affordable itself.
+- No season that opens with the suggested jackpot loses more than its "At worst" line says. The
+  named week is the earliest in which you can lose that much. The line says that you lose nothing
+  just when no course makes a loss.
+- "Take care" appears just when some jackpot below the suggested one is over your limit. The safe
+  range that it then gives is only tested. Nothing is promised of a jackpot between a rounded
+  suggestion and the largest affordable: it may be over your limit, with no warning.
+
+**A season that's under way**
+
+- The forecast counts just the shuffles that begin with the cards you've entered. Those cards and the
+  ones that are left make up the deck exactly, so none of them returns.
+- With the same opening jackpot, entering a drawn week that took and spent just what was planned
+  never widens the range of proceeds, whichever card was turned.
+- A played week's Expected is right for the jackpot that it really started with.
+- Played weeks are refused just when the plan has one of the four mistakes above. A week that's named
+  is the earliest at fault.
+
+**The exit code.** Once a plan is accepted, it's 0 only if the whole report was written.
+
+**Where the proofs stop.** They start from the plan as it was read, and end at exact amounts, counts
+and dates, and at the words quoted above. Writing those as dollars, fractions and percentages, and
+putting them in their places on the page, is only tested. So is each chance of a loss that's printed.
+The proofs take the rules of the game as given: the number of losing cards from src/plan.stet, the
+formulas at the ends of src/books.stet, src/played.stet, src/shuffles.stet and src/forecast.stet, and
+those for the suggestion at the top of src/opening.stet.
 
 ## What's only tested
 
