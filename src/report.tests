@@ -234,3 +234,26 @@ test "a full deck's warning about a smaller jackpot is the model's" {
   expect text.contains("Take care")
   expect_true_report(text, game, none)
 }
+
+// Checks the whole report against the model, and returns its paragraph on the suggestion.
+fn advice_for(game: Game, opening_jackpot: Int? = none) -> Text {
+  text = write(plan_for(game, opening_jackpot))
+  expect_true_report(text, game, opening_jackpot)
+  text.split_text("\n\n").get(1) else panic("the suggestion follows the heading")
+}
+
+test "the report warns of a risky jackpot above a rounded suggestion" {
+  game = Game { ..example_game, setup: 500_00, limit: 70_000, round_to: 500_00 }
+  expect not game.is_affordable(750_00)
+  expect advice_for(game, 750_00) == """
+    SUGGESTED OPENING JACKPOT: $500.00
+    The largest affordable is $827.50, and you asked for a multiple of $500.00.
+    Your limit on the chance of an overall loss is 7%.
+    With this jackpot, the chance is 6.37% (exactly 24680102/387407475).
+    At worst you lose $825.00, if the season ends in week 3.
+    Every smaller opening jackpot is within the limit too.
+    Take care: a jackpot between this one and the largest isn't always affordable.
+    Anything from $760.00 to $827.50 is within the limit,
+    but at $759.99 the chance is 7.51% (exactly 3233509/43045275).
+    """
+}
