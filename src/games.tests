@@ -46,6 +46,42 @@ pub fn SmallGame.game(self) -> Game {
   }
 }
 
+pub type FewWeeks = Int where 1 <= it <= 3
+pub type Steps = List<(Cents, Cents)> where 3 <= it.size <= 8
+
+// A game whose affordable jackpots often have gaps, which a SmallGame's seldom do. Each row's crowd
+// repays, in one week, within a few cents of the jackpot that it comes for.
+pub data PatchyGame {
+  blanks: Few,
+  prize: Cents,
+  final_week: FewWeeks,
+  fee: MinorShare,
+  steps: Steps,  // Each row's gap from the one before, and how well it does.
+  limit: Limit,
+}
+
+pub fn PatchyGame.game(self) -> Game {
+  var rows = List<(Int, Int)>(), from = 0
+  for (gap, more) in @steps {
+    rows.push((from, 2 * max(from + more - 3, 0)))
+    from += gap + 2
+  }
+
+  Game {
+    jackpot_cards: 1,
+    blanks: @blanks,
+    consolation: [Pile { cards: 1, prize: @prize }],
+    final_week: @final_week,
+    to_jackpot: 500_000,
+    to_winner: 0,
+    fee: @fee,
+    setup: 0,
+    weekly: 0,
+    tiers: rows,
+    limit: millionths(@limit, none),
+  }
+}
+
 pub type FullDeck = Int where 52 <= it <= 54
 pub type Prize = Int where 1_00 <= it <= 500_00
 pub type Kinds = List<(OneToFour, Prize)> where 1 <= it.size <= 3

@@ -99,6 +99,12 @@ pub fn Game.is_affordable(self, seed: Int) -> Bool {
   @is_at_most(how_often(@courses(seed), course => course.is_loss()), @limit)
 }
 
+// Whether each seed is affordable, up to the most that a season could take.
+pub fn Game.try_every_seed(self) -> List<Bool> {
+  busiest = @tiers.map(((_, weekly)) => weekly).max() else panic("the takings have a row")
+  List.filled_by(busiest * @final_week + 1, seed => @is_affordable(seed))
+}
+
 // What's suggested, if this is the largest affordable seed.
 pub fn Game.suggestion(self, largest: Int) -> Int {
   multiple = @round_to else return largest

@@ -23,6 +23,12 @@ pub spec fn can_repay(plan: Plan, seed: Money, amount: Money) -> Bool {
   seldom_below(plan, seed, amount, plan.loss_limit_percent)
 }
 
+pub spec fn are_affordable(plan: Plan, least: Money, most: Money) -> Bool {
+  every seed: Money {
+    if least <= seed <= most { is_affordable(plan, seed) }
+  }
+}
+
 pub spec fn is_largest_affordable(plan: Plan, largest: Money) -> Bool {
   largest >= 0 and is_affordable(plan, largest) and every seed: Money {
     if seed > largest { not is_affordable(plan, seed) }

@@ -95,6 +95,27 @@ fn expect_suggestion(text: Str, game: Game) -> Int? {
   seed
 }
 
+// `affordable` has the model's verdict on each seed.
+pub fn expect_true_advice(report: Str, affordable: [Bool]) {
+  largest = affordable.find_last_where(is_safe => is_safe) else panic("a seed is affordable")
+  seed = cents(after(report, "OPENING JACKPOT:")[0])
+  expect report.contains("Take care") == affordable[..largest].has(false)
+
+  // Each warning gives the whole of the safe range that reaches up to its jackpot.
+  for (warning, floor, ceiling) in [
+    ("Take care: a smaller jackpot", 0, seed),
+    ("Take care: a jackpot between", seed, largest),
+  ] {
+    expect report.contains(warning) == affordable[floor..ceiling].has(false)
+    if report.cut_text(warning).1 is some(lines) {
+      safe = after(lines, "Anything from")
+      risky = cents(after(lines, "but at")[0])
+      expect cents(safe[0]) == risky + 1 and cents(safe[2]) == ceiling
+      expect not affordable[risky] and not affordable[risky + 1..ceiling + 1].has(false)
+    }
+  }
+}
+
 // Returns the largest affordable jackpot.
 fn expect_rounding(line: Str, game: Game) -> Int {
   largest = after(line, "affordable is")[0].trim_suffix(",")

@@ -8,8 +8,8 @@ import ./forecast {
 }
 import ./money { Money, cent, dollars }
 import ./opening {
-  Suggestion, is_affordable, is_largest_affordable, is_right_suggestion, largest_unaffordable,
-  none_is_affordable, suggest, suggested_seed,
+  Suggestion, are_affordable, is_affordable, is_largest_affordable, is_right_suggestion,
+  largest_unaffordable, none_is_affordable, suggest, suggested_seed,
 }
 import ./plan { Plan }
 import ./played { is_playable }
@@ -122,6 +122,11 @@ fn suggestion(season: Season, suggested: Suggestion?) -> Text {
     any worst_loss(forecast) returned line {
       forecast.season == season and forecast.seed == seed and result.contains("\n{line}\n")
     }
+  }
+
+  // Unless it says to take care, every jackpot up to the largest affordable is within the limit.
+  claim if suggested is some(Suggestion { largest, .. }) and not result.contains("Take care") {
+    are_affordable(season.plan, 0, largest)
   }
 
   // The warning is about jackpots that are smaller than the suggested one.

@@ -1,9 +1,9 @@
 import time
-import ./games { ClubGame, ClubSum, SmallGame, Takings, Turns, plan_for, played_on }
+import ./games { ClubGame, ClubSum, PatchyGame, SmallGame, Takings, Turns, plan_for, played_on }
 import ./model { Game, Pile }
 import ./money { Amount }
 import ./plan { Dates, Deck, Expenses, Tier }
-import ./printed { expect_true_report }
+import ./printed { expect_true_advice, expect_true_report }
 
 const example: [u8] = embed "../examples/queen-of-hearts.json"
 
@@ -167,6 +167,15 @@ test "no rounding puts the suggestion over the limit, where affordable jackpots 
   text = write(plan_for(game))
   expect text.contains("That is within your limit")
   expect_true_report(text, game, none)
+}
+
+test "however it's rounded, the advice is true of every cent" (patchy: PatchyGame) {
+  game = patchy.game()
+  affordable = game.try_every_seed()
+  largest = affordable.find_last_where(is_safe => is_safe) else return
+  for unit in 1..=largest + 1 {
+    expect_true_advice(write(plan_for(Game { ..game, round_to: unit })), affordable)
+  }
 }
 
 test "rounding changes nothing in a season that's under way" (
