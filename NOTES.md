@@ -27,6 +27,8 @@
     proceeds.
 12. A plan without `round_suggestion_to` has the largest affordable jackpot as its suggestion, and a
     report that says nothing of rounding. An `opening_jackpot` that I give is never rounded.
+13. Unless the report says "Take care", every jackpot up to the largest affordable is within my
+    limit. So is every jackpot in a range that it calls safe.
 
 ## Other rules
 - The seed is the charity's own money, so a loss is proceeds below it. Breaking even isn't a loss.
@@ -45,8 +47,6 @@
 - The suggestion says the most that can be lost: the suggested jackpot less the lowest proceeds of a
   season that opens with it, whatever `opening_jackpot` the plan gives. That can be more than the
   jackpot itself. A suggestion of $0.00 has this line, and one of NONE doesn't.
-- Below a rounded suggestion, the last lines speak only of smaller jackpots. One that lies between it
-  and the largest affordable may be over the limit, with no warning.
 - If no opening jackpot is affordable and the plan gives none, the report is for $0.00. A report
   exits with 0, even when it's over the limit.
 - If several weeks tie for the worst loss, or the worst or the best course, the earliest is shown.

@@ -79,6 +79,14 @@ an `opening_jackpot`, which is never rounded. The report is the same as without 
 - The rounded jackpot would be over your limit, because it draws a smaller crowd. The report's "Take
   care" lines then give the range that's safe, so try a multiple that falls inside it.
 
+A jackpot between the suggestion and the largest affordable can be over your limit, because it draws
+a smaller crowd than the largest does. If one is, three more lines name the largest such jackpot.
+With a setup of $500, a limit of 7% and a multiple of $500, the suggestion is $500.00, and ends:
+
+    Take care: a jackpot between this one and the largest isn't always affordable.
+    Anything from $760.00 to $827.50 is within the limit,
+    but at $759.99 the chance is 7.51% (exactly 3233509/43045275).
+
 An amount below $0.01 or above a trillion is a mistake in any plan, and exits with 1.
 
 ## A season that's under way
@@ -160,9 +168,11 @@ These hold for every plan that the program accepts, in any run that finishes.
 - No season that opens with the suggested jackpot loses more than its "At worst" line says. The
   named week is the earliest in which you can lose that much. The line says that you lose nothing
   just when no course makes a loss.
-- "Take care" appears just when some jackpot below the suggested one is over your limit. The safe
-  range that it then gives is only tested. Nothing is promised of a jackpot between a rounded
-  suggestion and the largest affordable: it may be over your limit, with no warning.
+- Unless the suggestion says "Take care", every jackpot up to the largest affordable is within your
+  limit. One warning appears just when some jackpot below the suggested one is over your limit, and
+  the other just when one between it and the largest affordable is.
+- Each warning names the largest such jackpot, and every jackpot in its safe range is within your
+  limit.
 
 **A season that's under way**
 

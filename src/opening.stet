@@ -123,22 +123,20 @@ fn largest_affordable(season: Season) -> Money? {
   none
 }
 
-// The largest seed up to `ceiling` that's too risky. A treasurer would otherwise assume that
-// anything less than an affordable seed is affordable too.
-pub fn largest_unaffordable(season: Season, ceiling: Money) -> Money? {
-  require season.plan.played.is_empty()
+// The largest seed from `floor` to `ceiling` that's too risky. A treasurer would otherwise assume
+// that anything less than an affordable seed is affordable too.
+pub fn largest_unaffordable(season: Season, floor: Money, ceiling: Money) -> Money? {
+  require season.plan.played.is_empty(), floor >= 0
   claim if result is some(largest) {
-    0 <= largest <= ceiling and not is_affordable(season.plan, largest)
-  }
-
-  claim every seed: Money {
-    if 0 <= seed <= ceiling and not is_affordable(season.plan, seed) {
-      result is some(largest) and seed <= largest
-    }
+    floor <= largest <= ceiling
+      and not is_affordable(season.plan, largest)
+      and are_affordable(season.plan, largest + cent, ceiling)
+  } else {
+    are_affordable(season.plan, floor, ceiling)
   }
 
   var top = ceiling
-  while top >= 0 {
+  while top >= floor {
     forecast = season.forecast(top)
     if not repays(forecast, top) { return top }
     bottom = stretch_start(forecast)

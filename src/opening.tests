@@ -22,7 +22,7 @@ test "a chance of a loss that equals the limit is allowed" {
   expect largest_affordable(season_with(steady, "24.9999")) == 30
   expect largest_affordable(season_with(steady, "25")) == 80
   expect largest_affordable(season_with(steady, "99.9999")) == 180
-  expect largest_unaffordable(season_with(steady, "25"), 80) is none
+  expect largest_unaffordable(season_with(steady, "25"), 0, 80) is none
 }
 
 test "a large jackpot may be affordable when a smaller one isn't" {
@@ -31,7 +31,8 @@ test "a large jackpot may be affordable when a smaller one isn't" {
     "0",
   )
   expect largest_affordable(season) == 980
-  expect largest_unaffordable(season, 980) == 899.99
+  expect largest_unaffordable(season, 0, 980) == 899.99
+  expect largest_unaffordable(season, 900, 980) is none
 }
 
 test "the suggestion is rounded down only to a jackpot that's affordable" {
@@ -80,6 +81,6 @@ test "both searches agree with trying every cent in the model" (tiny: TinyGame) 
   season = Season(plan_for(game))
   expect largest_affordable(season) == affordable
   if affordable is some(largest) {
-    expect largest_unaffordable(season, largest) == too_risky_below
+    expect largest_unaffordable(season, 0, largest) == too_risky_below
   }
 }

@@ -81,18 +81,28 @@ fn expect_suggestion(text: Str, game: Game) -> Int? {
   courses = game.courses(seed)
   expect expect_risk(after(text, "With this jackpot, the chance is"), game, courses)
   expect_worst_loss(text.lines()[if is_rounded { 4 } else { 3 }], courses)
-  if text.contains("Take care") {
-    safe = after(text, "Anything from")
-    risky = after(text, "but at")
-    expect cents(risky[0]) + 1 == cents(safe[0]) <= cents(safe[2]) == seed
-    expect game.is_affordable(cents(safe[0]))
-    expect not expect_risk(risky[4..], game, game.courses(cents(risky[0])))
+  (smaller, larger) = text.cut_text("\nTake care: a jackpot between")
+  if smaller.contains("Take care") {
+    _ = expect_safe_range(smaller, game, seed)
   } else {
     expect game.is_affordable(0)
-    expect text.ends_with(if seed == 0 { "has to start empty." } else { "within the limit too." })
+    expect smaller.ends_with(
+      if seed == 0 { "has to start empty." } else { "within the limit too." }
+    )
   }
 
+  if larger is some(lines) { expect expect_safe_range(lines, game, largest) > seed }
   seed
+}
+
+// Returns the risky jackpot that's just below the range.
+fn expect_safe_range(text: Str, game: Game, top: Int) -> Int {
+  safe = after(text, "Anything from")
+  risky = after(text, "but at")
+  expect cents(risky[0]) + 1 == cents(safe[0]) <= cents(safe[2]) == top
+  expect game.is_affordable(cents(safe[0]))
+  expect not expect_risk(risky[4..], game, game.courses(cents(risky[0])))
+  cents(risky[0])
 }
 
 // `affordable` has the model's verdict on each seed.

@@ -129,10 +129,15 @@ fn suggestion(season: Season, suggested: Suggestion?) -> Text {
     are_affordable(season.plan, 0, largest)
   }
 
-  // The warning is about jackpots that are smaller than the suggested one.
-  claim if suggested is some(Suggestion { seed, .. }) {
-    any smaller_seeds(_, ceiling) returned lines {
-      ceiling == seed and result.ends_with("\n{lines}\n")
+  // It ends with the lines on smaller jackpots, and then any on those up to the largest affordable.
+  claim if suggested is some(Suggestion { seed, largest }) {
+    any smaller_seeds(_, ceiling) returned smaller {
+      any larger_seeds(_, floor, top) returned larger {
+        ceiling == seed
+          and floor == seed
+          and top == largest
+          and result.ends_with("\n{smaller}\n{larger}")
+      }
     }
   }
 
@@ -159,7 +164,7 @@ fn suggestion(season: Season, suggested: Suggestion?) -> Text {
     With this jackpot, the chance is {exactly(forecast.chance_of_loss())}.
     {worst_loss(forecast)}
     {smaller_seeds(season, seed)}
-
+    {larger_seeds(season, seed, largest)}
     """
 }
 
@@ -192,12 +197,42 @@ fn smaller_seeds(season: Season, suggested: Money) -> Text {
     0 <= seed < suggested and not is_affordable(season.plan, seed)
   }
 
+  claim before safe_range(_, _, top) { top == suggested }
+
   if suggested == 0 { return "The jackpot has to start empty." }
-  risky = largest_unaffordable(season, suggested)
+  risky = largest_unaffordable(season, 0, suggested)
     else return "Every smaller opening jackpot is within the limit too."
   """
     Take care: a smaller jackpot draws a different crowd, and isn't always safer.
-    Anything from {dollars(risky + cent)} to {dollars(suggested)} is within the limit,
+    {safe_range(season, risky, suggested)}
+    """
+}
+
+fn larger_seeds(season: Season, suggested: Money, largest: Money) -> Text {
+  proved require suggested >= 0, is_affordable(season.plan, largest)
+  claim if are_affordable(season.plan, suggested + cent, largest) {
+    result == ""
+  } else {
+    result.starts_with("Take care")
+  }
+
+  claim before safe_range(_, risky, top) { suggested < risky and top == largest }
+
+  risky = largest_unaffordable(season, suggested + cent, largest) else return ""
+  """
+    Take care: a jackpot between this one and the largest isn't always affordable.
+    {safe_range(season, risky, largest)}
+
+    """
+}
+
+// A range is called safe only if all of it is, and the cent below it is over the limit.
+fn safe_range(season: Season, risky: Money, top: Money) -> Text {
+  proved require 0 <= risky < top, not is_affordable(season.plan, risky)
+  proved require are_affordable(season.plan, risky + cent, top)
+
+  """
+    Anything from {dollars(risky + cent)} to {dollars(top)} is within the limit,
     but at {dollars(risky)} the chance is {exactly(season.forecast(risky).chance_of_loss())}.
     """
 }
