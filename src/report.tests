@@ -266,3 +266,35 @@ test "the report warns of a risky jackpot above a rounded suggestion" {
     but at $759.99 the chance is 7.51% (exactly 3233509/43045275).
     """
 }
+
+test "the suggestion is the largest affordable multiple, however far down it is" {
+  game = Game { ..example_game, setup: 200_00, round_to: 50_00 }
+  expect advice_for(game) == """
+    SUGGESTED OPENING JACKPOT: $600.00
+    The largest affordable is $760.00, and you asked for a multiple of $50.00.
+    Your limit on the chance of an overall loss is 5%.
+    With this jackpot, the chance is 4.29% (exactly 54277/1265004).
+    At worst you lose $600.00, if the season ends in week 2.
+    Take care: a smaller jackpot draws a different crowd, and isn't always safer.
+    Anything from $520.00 to $600.00 is within the limit,
+    but at $519.99 the chance is 5.58% (exactly 5031/90100).
+    Take care: a jackpot between this one and the largest isn't always affordable.
+    Anything from $760.00 to $760.00 is within the limit,
+    but at $759.99 the chance is 5.76% (exactly 911303/15812550).
+    """
+}
+
+test "if no multiple is affordable, the report says why it isn't rounded" {
+  var game = Game { ..example_game, setup: 100_00, limit: 40_000, round_to: 500_00 }
+  game.tiers[3] = (4000_00, 3000_00)
+  expect advice_for(game) == """
+    LARGEST AFFORDABLE OPENING JACKPOT: $760.00
+    No multiple of $500.00 above $0.00 is affordable, so this isn't rounded.
+    Your limit on the chance of an overall loss is 4%.
+    With this jackpot, the chance is 3.87% (exactly 959/24804).
+    At worst you lose $635.00, if the season ends in week 1.
+    Take care: a smaller jackpot draws a different crowd, and isn't always safer.
+    Anything from $760.00 to $760.00 is within the limit,
+    but at $759.99 the chance is 5.58% (exactly 5031/90100).
+    """
+}
