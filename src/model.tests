@@ -108,9 +108,11 @@ pub fn Game.try_every_seed(self) -> List<Bool> {
 // What's suggested, if this is the largest affordable seed.
 pub fn Game.suggestion(self, largest: Int) -> Int {
   multiple = @round_to else return largest
-  var rounded = largest
-  while rounded % multiple != 0 { rounded -= 1 }
-  if rounded == 0 or not @is_affordable(rounded) { largest } else { rounded }
+  for count in reverse 1..largest / multiple + 1 {
+    if @is_affordable(count * multiple) { return count * multiple }
+  }
+
+  largest
 }
 
 // Whether this is the mean of the proceeds, to half a cent.

@@ -41,12 +41,25 @@ pub spec fn none_is_affordable(plan: Plan) -> Bool {
   }
 }
 
-// The seed to suggest is the largest affordable one, rounded down if the plan asks for that and the
-// rounded one is above zero and affordable.
-pub spec fn suggested_seed(plan: Plan, largest: Money) -> Money {
-  unit = plan.round_suggestion_to else return largest
-  rounded = unit * (largest.units / unit.units)
-  if rounded > 0 and is_affordable(plan, rounded) { rounded } else { largest }
+pub spec fn is_multiple(seed: Money, unit: Money) -> Bool {
+  unit > 0 and seed.units % unit.units == 0
+}
+
+pub spec fn no_multiple_above(plan: Plan, unit: Money, amount: Money) -> Bool {
+  every seed: Money {
+    if seed > amount and is_multiple(seed, unit) { not is_affordable(plan, seed) }
+  }
+}
+
+// If the plan asks for a multiple, the seed to suggest is the largest affordable one above zero.
+// Failing that, it's the largest affordable seed.
+pub spec fn is_suggested(plan: Plan, largest: Money, seed: Money) -> Bool {
+  unit = plan.round_suggestion_to else return seed == largest
+  if no_multiple_above(plan, unit, 0) { return seed == largest }
+  seed > 0
+    and is_multiple(seed, unit)
+    and is_affordable(plan, seed)
+    and no_multiple_above(plan, unit, seed)
 }
 
 // `seed` is the opening jackpot to suggest, and `largest` is the largest affordable one.
@@ -54,7 +67,7 @@ pub data Suggestion { seed: Money, largest: Money }
 
 pub spec fn is_right_suggestion(plan: Plan, suggested: Suggestion?) -> Bool {
   Suggestion { seed, largest } = suggested else return none_is_affordable(plan)
-  is_largest_affordable(plan, largest) and seed == suggested_seed(plan, largest)
+  is_largest_affordable(plan, largest) and is_suggested(plan, largest, seed)
 }
 
 pub fn suggest(season: Season) -> Suggestion? {
@@ -66,12 +79,14 @@ pub fn suggest(season: Season) -> Suggestion? {
     0 <= seed <= largest and is_affordable(season.plan, seed)
   }
 
-  // Rounding leaves a multiple of what was asked for, never zero, and takes off less than one more.
+  // Rounding leaves a multiple of what was asked for, and never zero.
   claim if result is some(Suggestion { seed, largest }) and seed != largest {
-    season.plan.round_suggestion_to is some(unit)
-      and seed.units % unit.units == 0
-      and 0 < seed
-      and largest - seed < unit
+    season.plan.round_suggestion_to is some(unit) and seed.units % unit.units == 0 and 0 < seed
+  }
+
+  // No larger multiple is within the limit.
+  claim if result is some(suggested) and season.plan.round_suggestion_to is some(unit) {
+    no_multiple_above(season.plan, unit, suggested.seed)
   }
 
   largest = try largest_affordable(season)

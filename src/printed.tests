@@ -78,9 +78,13 @@ fn expect_suggestion(text: Str, game: Game) -> Int? {
   expect seed == game.suggestion(largest) and is_rounded == (seed < largest)
   expect is_rounded or text.starts_with("LARGEST AFFORDABLE OPENING JACKPOT: ")
 
+  is_dropped = game.round_to is some(unit) and seed % unit != 0
+  expect text.contains("No multiple") == is_dropped
+  if is_dropped { expect_no_multiple(text.lines()[1], game) }
+
   courses = game.courses(seed)
   expect expect_risk(after(text, "With this jackpot, the chance is"), game, courses)
-  expect_worst_loss(text.lines()[if is_rounded { 4 } else { 3 }], courses)
+  expect_worst_loss(text.lines()[if is_rounded or is_dropped { 4 } else { 3 }], courses)
   (smaller, larger) = text.cut_text("\nTake care: a jackpot between")
   if smaller.contains("Take care") {
     _ = expect_safe_range(smaller, game, seed)
@@ -106,9 +110,13 @@ fn expect_safe_range(text: Str, game: Game, top: Int) -> Int {
 }
 
 // `affordable` has the model's verdict on each seed.
-pub fn expect_true_advice(report: Str, affordable: [Bool]) {
+pub fn expect_true_advice(report: Str, affordable: [Bool], unit: Int) {
   largest = affordable.find_last_where(is_safe => is_safe) else panic("a seed is affordable")
   seed = cents(after(report, "OPENING JACKPOT:")[0])
+  multiples = List.filled_by(largest / unit, at => (at + 1) * unit)
+  multiple = multiples.filter(each => affordable[each]).max()
+  expect seed == (multiple else largest)
+  expect report.contains("No multiple") == (multiple is none and largest > 0)
   expect report.contains("Take care") == affordable[..largest].has(false)
 
   // Each warning gives the whole of the safe range that reaches up to its jackpot.
@@ -133,6 +141,12 @@ fn expect_rounding(line: Str, game: Game) -> Int {
   expect line == "The largest affordable is {largest}, and you asked for a multiple of {unit}."
   expect cents(unit) == game.round_to
   cents(largest)
+}
+
+fn expect_no_multiple(line: Str, game: Game) {
+  unit = after(line, "multiple of")[0]
+  expect line == "No multiple of {unit} above $0.00 is affordable, so this isn't rounded."
+  expect cents(unit) == game.round_to
 }
 
 fn expect_worst_loss(line: Str, courses: Courses) {

@@ -9,7 +9,7 @@ import ./forecast {
 import ./money { Money, cent, dollars }
 import ./opening {
   Suggestion, are_affordable, is_affordable, is_largest_affordable, is_right_suggestion,
-  largest_unaffordable, none_is_affordable, suggest, suggested_seed,
+  largest_unaffordable, none_is_affordable, suggest, is_suggested, no_multiple_above,
 }
 import ./plan { Plan }
 import ./played { is_playable }
@@ -45,7 +45,7 @@ spec fn is_for(forecast: Forecast, plan: Plan) -> Bool {
       forecast.seed == chosen
     } else {
       (none_is_affordable(plan) and forecast.seed == 0) or any largest: Money {
-        is_largest_affordable(plan, largest) and forecast.seed == suggested_seed(plan, largest)
+        is_largest_affordable(plan, largest) and is_suggested(plan, largest, forecast.seed)
       }
     }
 }
@@ -115,6 +115,14 @@ fn suggestion(season: Season, suggested: Suggestion?) -> Text {
     }
   } else {
     result.starts_with("LARGEST AFFORDABLE OPENING JACKPOT: NONE\n")
+  }
+
+  // Rounding is never dropped without a word.
+  claim if suggested is some(Suggestion { largest, .. })
+      and season.plan.round_suggestion_to is some(unit)
+      and largest > 0
+      and no_multiple_above(season.plan, unit, 0) {
+    result.contains("\nNo multiple of {dollars(unit)} above $0.00 is affordable,")
   }
 
   // A suggested jackpot comes with its own worst loss, whatever the plan opens with.

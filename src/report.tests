@@ -174,7 +174,7 @@ test "however it's rounded, the advice is true of every cent" (patchy: PatchyGam
   affordable = game.try_every_seed()
   largest = affordable.find_last_where(is_safe => is_safe) else return
   for unit in 1..=largest + 1 {
-    expect_true_advice(write(plan_for(Game { ..game, round_to: unit })), affordable)
+    expect_true_advice(write(plan_for(Game { ..game, round_to: unit })), affordable, unit)
   }
 }
 
