@@ -1,10 +1,7 @@
 # Notes
 
 ## Open questions
-- What should be suggested when the rounded jackpot is over my limit? A smaller jackpot can draw a
-  smaller crowd, so $980.00 may be safe where $750.00 is a certain loss. Rounding would then break
-  rule 5, so the report is as without `round_suggestion_to`, and its "Take care" lines give the range
-  that's safe. It doesn't look for a still smaller multiple that's affordable.
+None.
 
 ## Rules that must always hold
 1. On every course of the season, takings and seed money equal prizes, expenses and proceeds, to the
@@ -15,7 +12,7 @@
    exactly 1.
 4. No season ends outside the reported range of proceeds, and both ends of it can happen.
 5. The suggested opening jackpot keeps the exact chance of an overall loss within my limit, whether
-   or not it's rounded.
+   or not it's rounded. If I ask for a multiple, no larger multiple does.
 6. I'm told the largest opening jackpot that does, to the cent, and the suggestion is never more than
    that. I'm told that none is affordable only when that's so.
 7. No season that opens with the suggested jackpot loses more than I'm told, and one that ends in

@@ -71,13 +71,17 @@ example has:
     At worst you lose $475.00, if the season ends in week 3.
     Every smaller opening jackpot is within the limit too.
 
-The last three lines are for the rounded jackpot. So is the rest of the report, unless the plan gives
-an `opening_jackpot`, which is never rounded. The report is the same as without the field if:
+That's the largest multiple above $0.00 that's within your limit, however far down it is. The last
+three lines are for the rounded jackpot. So is the rest of the report, unless the plan gives an
+`opening_jackpot`, which is never rounded.
 
-- Rounding would change nothing, or would leave $0.00.
-- No opening jackpot is affordable, or the season is under way.
-- The rounded jackpot would be over your limit, because it draws a smaller crowd. The report's "Take
-  care" lines then give the range that's safe, so try a multiple that falls inside it.
+If no such multiple is affordable, the suggestion is the largest affordable jackpot, with this line
+under its heading:
+
+    No multiple of $500.00 above $0.00 is affordable, so this isn't rounded.
+
+The report is the same as without the field if the largest affordable jackpot is itself a multiple,
+$0.00 or NONE, or if the season is under way.
 
 A jackpot between the suggestion and the largest affordable can be over your limit, because it draws
 a smaller crowd than the largest does. If one is, three more lines name the largest such jackpot.
@@ -163,8 +167,9 @@ These hold for every plan that the program accepts, in any run that finishes.
 - The suggested opening jackpot keeps the exact chance of a loss within your limit, rounded or not.
 - You're told the largest jackpot that does, to the cent, and the suggestion is never more. The
   report says NONE only if no jackpot is affordable.
-- If you give a multiple, the suggestion is the largest affordable jackpot rounded down to it, as
-  long as that's affordable and above $0.00. Otherwise it's the largest affordable itself.
+- If you give a multiple, the suggestion is the largest one above $0.00 that's within your limit. If
+  there's none, it's the largest affordable jackpot, and unless that's $0.00 the report says why.
+  That the line is left out otherwise is only tested.
 - No season that opens with the suggested jackpot loses more than its "At worst" line says. The
   named week is the earliest in which you can lose that much. The line says that you lose nothing
   just when no course makes a loss.

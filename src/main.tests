@@ -552,18 +552,30 @@ test "the chance and the worst loss are the rounded jackpot's" with scenarios {
     """)
 }
 
-test "a suggestion that's round, too small, NONE or absent is reported as without rounding"
+test "a suggestion that's round, $0.00, NONE or absent is reported as without rounding"
     with scenarios {
   played = `"opening_jackpot": 92.25, "played": [{ "takings": 162.4, "prize": 50 }],`
   (weekly, limit, more, unit, title) = each(
     (200, 25, "", 20, "LARGEST AFFORDABLE OPENING JACKPOT: $140.00"),
-    (150, 25, "", 100, "LARGEST AFFORDABLE OPENING JACKPOT: $92.50"),
+    (0, 75, "", 100, "LARGEST AFFORDABLE OPENING JACKPOT: $0.00"),
     (150, 10, `"expenses": { "setup": 100 },`, 25, "LARGEST AFFORDABLE OPENING JACKPOT: NONE"),
     (150, 25, played, 50, "THE SEASON SO FAR"),
   )
   unrounded = report.write(Plan.parse(four_card_plan(weekly, limit, more)))
   expect unrounded.lines()[5] == title
   expect_report(four_card_plan(weekly, limit, "{more} \"round_suggestion_to\": {unit},"), unrounded)
+}
+
+test "a multiple that's above the largest affordable jackpot is said not to be used"
+    with scenarios {
+  unrounded = report.write(Plan.parse(four_card_plan(weekly: 150, limit: 25, "")))
+  title = "LARGEST AFFORDABLE OPENING JACKPOT: $92.50\n"
+  line = "No multiple of $100.00 above $0.00 is affordable, so this isn't rounded.\n"
+  expect unrounded.contains(title)
+  expect_report(
+    four_card_plan(weekly: 150, limit: 25, `"round_suggestion_to": 100,`),
+    unrounded.replace(title, title + line),
+  )
 }
 
 test "rounding to 0 is refused, even once the season is under way" with scenarios {

@@ -7,7 +7,7 @@
 import ./books { jackpot_after, proceeds_after, tier_at, tier_for }
 import ./forecast { Forecast, Season, falling_short, more_fall_short, seldom_below, shuffles_below }
 import ./money { Amount, Money, cent, max_amount }
-import ./plan { Plan, Tiers, max_cards }
+import ./plan { Plan, RoundingUnit, Tiers, max_cards }
 import ./played { cards_left }
 import ./shuffles { all_shuffles_over, every_shuffle_is_counted, factorial, shuffles_with }
 
@@ -41,9 +41,7 @@ pub spec fn none_is_affordable(plan: Plan) -> Bool {
   }
 }
 
-pub spec fn is_multiple(seed: Money, unit: Money) -> Bool {
-  unit > 0 and seed.units % unit.units == 0
-}
+spec fn is_multiple(seed: Money, unit: Money) -> Bool { unit > 0 and seed.units % unit.units == 0 }
 
 pub spec fn no_multiple_above(plan: Plan, unit: Money, amount: Money) -> Bool {
   every seed: Money {
@@ -89,53 +87,82 @@ pub fn suggest(season: Season) -> Suggestion? {
     no_multiple_above(season.plan, unit, suggested.seed)
   }
 
-  largest = try largest_affordable(season)
-  Suggestion { seed: round_for_poster(season, largest), largest }
-}
-
-fn round_for_poster(season: Season, largest: Money) -> Money {
-  unit = season.plan.round_suggestion_to else return largest
-  rounded = largest - Money.units(largest.units % unit.units)
-
-  // A smaller seed may draw a smaller crowd, so the rounded one can be over the limit.
-  if rounded > 0 and repays(season.forecast(rounded), rounded) { rounded } else { largest }
-}
-
-fn largest_affordable(season: Season) -> Money? {
-  require season.plan.played.is_empty()
-  claim if result is some(largest) { largest >= 0 and is_affordable(season.plan, largest) }
-  claim every seed: Money {
-    if seed >= 0 and is_affordable(season.plan, seed) {
-      result is some(largest) and seed <= largest
-    }
-  }
-
   prove every seed: Money {
     if seed > most_takings { not is_affordable(season.plan, seed) }
   } by {
     certain_loss(season.plan, seed)
   }
 
-  var top = most_takings
+  largest = try largest_affordable(season)
+  Suggestion { seed: round_for_poster(season, largest), largest }
+}
+
+fn round_for_poster(season: Season, largest: Money) -> Money {
+  require season.plan.played.is_empty()
+  proved require is_largest_affordable(season.plan, largest)
+  claim is_suggested(season.plan, largest, result)
+
+  unit = season.plan.round_suggestion_to else return largest
+  nearest = round_down(largest, unit)
+
+  // A smaller seed may draw a smaller crowd, so the nearest multiple can be over the limit.
+  rounded = if repays(season.forecast(nearest), nearest) {
+    nearest
+  } else {
+    largest_affordable(season, nearest, unit) else return largest
+  }
+
+  if rounded > 0 { rounded } else { largest }
+}
+
+// The largest affordable multiple of `unit`, up to `ceiling`, which is one of them.
+fn largest_affordable(
+  season: Season,
+  ceiling: Money = most_takings,
+  unit: RoundingUnit = cent,
+) -> Money? {
+  require season.plan.played.is_empty()
+  proved require is_multiple(ceiling, unit)
+  claim if result is some(largest) {
+    largest >= 0 and is_multiple(largest, unit) and is_affordable(season.plan, largest)
+  }
+
+  claim every seed: Money {
+    if 0 <= seed <= ceiling and is_multiple(seed, unit) and is_affordable(season.plan, seed) {
+      result is some(largest) and seed <= largest
+    }
+  }
+
+  var top = ceiling
   while top >= 0 {
-    // Every seed above this stretch has been ruled out.
+    invariant is_multiple(top, unit)
+
+    // Every multiple above this stretch has been ruled out.
     invariant every seed: Money {
-      if seed > top { not is_affordable(season.plan, seed) }
+      if top < seed <= ceiling and is_multiple(seed, unit) { not is_affordable(season.plan, seed) }
     }
 
     forecast = season.forecast(top)
-    bottom = stretch_start(forecast)
+    bottom = top - round_down(top - stretch_start(forecast), unit)
     if repays(forecast, bottom) {
       largest = forecast.percentile_between(bottom, top, season.plan.loss_limit_percent)
+      proof affordable_up_to(season.plan, bottom, top, largest)
       proof unaffordable_from(season.plan, bottom, top, largest + cent)
-      return largest
+      return round_down(largest, unit)
     }
 
     proof unaffordable_from(season.plan, bottom, top, bottom)
-    top = bottom - cent
+    top = bottom - unit
   }
 
   none
+}
+
+fn round_down(amount: Money, unit: RoundingUnit) -> Money {
+  require amount >= 0
+  claim 0 <= result <= amount < result + unit and is_multiple(result, unit)
+
+  amount - Money.units(amount.units % unit.units)
 }
 
 // The largest seed from `floor` to `ceiling` that's too risky. A treasurer would otherwise assume

@@ -1,5 +1,4 @@
 import ./games { SmallGame, plan_for }
-import ./plan { RoundingUnit }
 
 // Four cards over four weeks, where the charity keeps half of the takings.
 fn season_with(takings: Str, limit: Str) -> Season {

@@ -156,13 +156,16 @@ fn suggestion(season: Season, suggested: Suggestion?) -> Text {
     Starting from $0.00, it is {exactly(season.forecast(0).chance_of_loss())}.
 
     """
-  headline = if season.plan.round_suggestion_to is some(unit) and seed < largest {
-    """
+  headline = match season.plan.round_suggestion_to {
+    some(unit) if seed < largest => """
       SUGGESTED OPENING JACKPOT: {dollars(seed)}
       The largest affordable is {dollars(largest)}, and you asked for a multiple of {dollars(unit)}.
       """
-  } else {
-    "{title}: {dollars(largest)}"
+    some(unit) if seed.units % unit.units != 0 => """
+      {title}: {dollars(largest)}
+      No multiple of {dollars(unit)} above $0.00 is affordable, so this isn't rounded.
+      """
+    else => "{title}: {dollars(largest)}"
   }
 
   forecast = season.forecast(seed)

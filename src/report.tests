@@ -41,12 +41,13 @@ test "a rounded suggestion's warning is about jackpots smaller than itself" {
   expect text.contains("PROCEEDS, WITH AN OPENING JACKPOT OF $5,000.00\n")
 }
 
-test "if the rounded jackpot is over the limit, the report is as without rounding" {
+test "if every multiple is over the limit, the report only adds a line that says so" {
   plan = with_crowd_from(5100)
   expect write(Plan { ..plan, opening_jackpot: 5000 }).contains("That is OVER your limit")
 
   text = write(Plan { ..plan, round_suggestion_to: 1000 })
-  expect text == write(plan)
+  line = "No multiple of $1,000.00 above $0.00 is affordable, so this isn't rounded."
+  expect text == write(plan).replace("JACKPOT: $5,170.00\n", "JACKPOT: $5,170.00\n{line}\n")
   expect text.contains("Anything from $5,100.00 to $5,170.00 is within the limit")
 }
 
@@ -296,5 +297,45 @@ test "if no multiple is affordable, the report says why it isn't rounded" {
     Take care: a smaller jackpot draws a different crowd, and isn't always safer.
     Anything from $760.00 to $760.00 is within the limit,
     but at $759.99 the chance is 5.58% (exactly 5031/90100).
+    """
+}
+
+// The charity keeps $250 of one night's takings, or $980 once the jackpot reaches this size.
+fn one_night(crowd_from: Int) -> Game {
+  tiers: List<(Int, Int)> = [(0, 500_00), (crowd_from, 1960_00)]
+  Game { ..plain_game, blanks: 1, final_week: 1, tiers, limit: 0, round_to: 100_00 }
+}
+
+test "each warning is given just where there's a gap" {
+  expect advice_for(one_night(910_00), 925_00) == """
+    SUGGESTED OPENING JACKPOT: $200.00
+    The largest affordable is $980.00, and you asked for a multiple of $100.00.
+    Your limit on the chance of an overall loss is 0%.
+    With this jackpot, the chance is 0% (exactly 0).
+    At worst you lose nothing.
+    Every smaller opening jackpot is within the limit too.
+    Take care: a jackpot between this one and the largest isn't always affordable.
+    Anything from $910.00 to $980.00 is within the limit,
+    but at $909.99 the chance is 100% (exactly 1).
+    """
+  expect advice_for(one_night(700_00)) == """
+    SUGGESTED OPENING JACKPOT: $900.00
+    The largest affordable is $980.00, and you asked for a multiple of $100.00.
+    Your limit on the chance of an overall loss is 0%.
+    With this jackpot, the chance is 0% (exactly 0).
+    At worst you lose nothing.
+    Take care: a smaller jackpot draws a different crowd, and isn't always safer.
+    Anything from $700.00 to $900.00 is within the limit,
+    but at $699.99 the chance is 100% (exactly 1).
+    """
+}
+
+test "a largest affordable jackpot of $0.00 says nothing of rounding" {
+  expect advice_for(Game { ..one_night(700_00), tiers: [(0, 0)] }) == """
+    LARGEST AFFORDABLE OPENING JACKPOT: $0.00
+    Your limit on the chance of an overall loss is 0%.
+    With this jackpot, the chance is 0% (exactly 0).
+    At worst you lose nothing.
+    The jackpot has to start empty.
     """
 }
