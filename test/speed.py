@@ -1,0 +1,59 @@
+#!/usr/bin/env python3
+"""A long table of takings costs at most five times what its first row alone does."""
+import json
+import os
+import resource
+import subprocess
+from pathlib import Path
+
+EXAMPLE = json.loads((Path(__file__).parent.parent / "examples" / "queen-of-hearts.json").read_text())
+
+
+def timed(plan):
+    """Returns the report, and its processor time, which a busy machine changes least."""
+    before = resource.getrusage(resource.RUSAGE_CHILDREN)
+    run = subprocess.run(
+        [os.environ["PROGRAM"], "-"], input=json.dumps(plan), text=True, capture_output=True
+    )
+    after = resource.getrusage(resource.RUSAGE_CHILDREN)
+    assert run.returncode == 0, run.stderr
+    return run.stdout, after.ru_utime + after.ru_stime - before.ru_utime - before.ru_stime
+
+
+def quick_reports(name, plan, unit):
+    """Returns the plan's report without rounding, and with it."""
+    _, first_row = timed({**plan, "takings": plan["takings"][:1]})
+    reports = []
+    for rounding in ({}, {"round_suggestion_to": unit}):
+        report, seconds = timed({**plan, **rounding})
+        assert seconds <= 5 * first_row, f"{name} {rounding}: {seconds:.2f} s, not {first_row:.2f}"
+        reports.append(report)
+    return reports
+
+
+def year_of(kinds, takings, **rest):
+    """The example, with a deck of 1,000 and a season of 52 weeks."""
+    return {
+        **EXAMPLE,
+        "deck": {"cards": 1000, "consolation": [{"cards": n, "prize": p} for n, p in kinds]},
+        "dates": {"first": "2027-02-05", "final": "2028-01-28"},
+        "takings": [{"from_jackpot": jackpot, "weekly": weekly} for jackpot, weekly in takings],
+        **rest,
+    }
+
+
+plan = year_of(
+    [(100, 20), (50, 50), (25, 100), (10, 250)], [(100 * i, 800 + 2 * i) for i in range(501)]
+)
+plain, rounded = quick_reports("501 rows", plan, 500)
+assert "LARGEST AFFORDABLE OPENING JACKPOT: $27,285.90\n" in plain
+assert "At worst you lose $27,057.50, if the season ends in week 1.\nEvery smaller" in plain
+assert "SUGGESTED OPENING JACKPOT: $27,000.00\nThe largest affordable is $27,285.90," in rounded
+
+plan = year_of(
+    [(200, 20), (100, 50), (50, 100), (20, 250)], [(250 * i, 800 + 5 * i) for i in range(201)]
+)
+plain, rounded = quick_reports("201 rows", plan, 500)
+assert "LARGEST AFFORDABLE OPENING JACKPOT: $6,237.72\n" in plain
+assert "At worst you lose $6,210.72, if the season ends in week 1.\nEvery smaller" in plain
+assert "SUGGESTED OPENING JACKPOT: $6,000.00\nThe largest affordable is $6,237.72," in rounded
