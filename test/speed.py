@@ -2,6 +2,7 @@
 """A long table of takings costs at most five times what its first row alone does."""
 import json
 import os
+import random
 import resource
 import subprocess
 from pathlib import Path
@@ -57,3 +58,21 @@ plain, rounded = quick_reports("201 rows", plan, 500)
 assert "LARGEST AFFORDABLE OPENING JACKPOT: $6,237.72\n" in plain
 assert "At worst you lose $6,210.72, if the season ends in week 1.\nEvery smaller" in plain
 assert "SUGGESTED OPENING JACKPOT: $6,000.00\nThe largest affordable is $6,237.72," in rounded
+
+# The cost mustn't depend on the crowd's shape. Each gives the takings for a jackpot of `x`.
+rng = random.Random(1)
+SHAPES = {
+    "rises": lambda x, rise: 800 + rise * x,
+    "levels off": lambda x, rise: 800 + 200 * rise * x**0.5,
+    "rises and falls": lambda x, rise: 800 + 2 * rise * min(x, 50_000 - x),
+    "wobbles": lambda x, rise: 800 + rise * x + rng.uniform(-20, 20),
+    "comes late": lambda x, rise: 100 + (3000 + rise * x) * (x > 40_000),
+}
+for name, shape in 2 * list(SHAPES.items()):
+    gap, rise = rng.choice([50, 100, 250]), rng.uniform(0.01, 0.05)
+    plan = year_of(
+        [(rng.randint(10, 30), prize) for prize in (20, 50, 100, 250)],
+        [(x, round(shape(x, rise), 2)) for x in range(0, 50_001, gap)],
+        loss_limit_percent=rng.choice([3, 5, 10, 50]),
+    )
+    quick_reports(f"a crowd that {name}", plan, rng.choice([0.07, 1, 50, 500, 20_000]))
