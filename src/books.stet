@@ -85,7 +85,7 @@ pub fn tier_for(tiers: Tiers, jackpot: Money) -> Tier {
     tier.from_jackpot <= result.from_jackpot or tier.from_jackpot > jackpot
   }
 
-  tiers[tiers.find_last_where(tier => tier.from_jackpot <= jackpot) else never]
+  tiers[tiers.partition_point(tier => tier.from_jackpot <= jackpot) - 1]
 }
 
 // The same rules as formulas, for claims.

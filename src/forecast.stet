@@ -52,6 +52,22 @@ pub fn Season.forecast(self, seed: Money) -> Forecast {
   Forecast { season: self, seed, weeks: weekly_books(@plan, seed) }
 }
 
+// The chance that the consolation prizes come to more than the ending week has to spare.
+pub fn Season.chance_of_overpaying(self, to_spare: [Money]) -> Chance {
+  require to_spare.size == @plan.latest_week() + 1
+  claim result.ways.value() == shuffles_overpaying(@plan, to_spare)
+  claim result.out_of.value() == factorial(cards_left(@plan).size())
+
+  var count = Nat.zero()
+  for misses in 0..@shuffles.deck.losing_cards() + 1 {
+    invariant count.value() == range_list(0, misses).sum(n => overpaying(@plan, to_spare, n))
+
+    count = count.add(@shuffles.count_over(misses, to_spare[@plan.ending_week(misses)]))
+  }
+
+  @shuffles.chance_of(count)
+}
+
 // What the plan's rows give for the jackpot that a played week really started with.
 pub fn Forecast.expected_takings(self, week: Int) -> Amount {
   require 1 <= week <= @season.plan.played.size
@@ -122,16 +138,9 @@ pub fn Forecast.chance_below(self, amount: Money) -> Chance {
   claim result.ways.value() == shuffles_below(@season.plan, @seed, amount)
   claim result.out_of.value() == factorial(cards_left(@season.plan).size())
 
-  Season { plan, shuffles } = @season
-  var count = Nat.zero()
-  for misses in 0..shuffles.deck.losing_cards() + 1 {
-    invariant count.value() == range_list(0, misses).sum(n => falling_short(plan, @seed, amount, n))
-
-    to_spare = @weeks[plan.ending_week(misses)].proceeds - amount
-    count = count.add(shuffles.count_over(misses, to_spare))
-  }
-
-  shuffles.chance_of(count)
+  to_spare = @weeks.map(books => books.proceeds - amount)
+  proof spare_bounds_risk(@season.plan, @seed, amount, to_spare)
+  @season.chance_of_overpaying(to_spare)
 }
 
 pub fn Forecast.chance_of_loss(self) -> Chance { @chance_below(@seed) }
@@ -301,7 +310,7 @@ pub spec fn week_after(plan: Plan, misses: Int) -> Int {
 }
 
 // The week that it ends in if every losing card is turned.
-spec fn last_week(plan: Plan) -> Int { week_after(plan, cards_left(plan).losing_cards()) }
+pub spec fn last_week(plan: Plan) -> Int { week_after(plan, cards_left(plan).losing_cards()) }
 
 // How many shuffles end the season in this week.
 pub spec fn shuffles_ending_in(plan: Plan, week: Int) -> Int {
@@ -332,4 +341,15 @@ pub spec fn falling_short(plan: Plan, seed: Money, amount: Money, misses: Int) -
   opaque
   week = week_after(plan, misses)
   shuffles_over(cards_left(plan), misses, proceeds_after(plan, seed, week) - amount)
+}
+
+// How many shuffles pay more in consolation prizes than their ending week has to spare.
+pub spec fn shuffles_overpaying(plan: Plan, to_spare: [Money]) -> Int {
+  range_list(0, cards_left(plan).losing_cards() + 1).sum(n => overpaying(plan, to_spare, n))
+}
+
+// How many of those have just this many misses.
+pub spec fn overpaying(plan: Plan, to_spare: [Money], misses: Int) -> Int {
+  opaque
+  shuffles_over(cards_left(plan), misses, to_spare.get(week_after(plan, misses)) else 0)
 }

@@ -4,9 +4,17 @@
 // rise with it, and one binary search could miss the answer. But seeds come in *stretches* that
 // draw the same crowd in every week. Within one, the proceeds are the same and only the amount to
 // repay grows. So the searches walk down from stretch to stretch, and bisect only inside one.
+//
+// A long table of takings makes thousands of stretches. Their books are quick to work out, but a
+// chance is slow to count. So one count settles a whole *run* of stretches, by taking the best or
+// the worst of their books in each week. The next run is twice as long if that worked, and half as
+// long if it didn't. A run of one stretch is exact.
 import ./books { jackpot_after, proceeds_after, tier_at, tier_for }
-import ./forecast { Forecast, Season, falling_short, more_fall_short, seldom_below, shuffles_below }
-import ./money { Amount, Money, cent, max_amount }
+import ./forecast {
+  Forecast, Season, falling_short, last_week, more_fall_short, seldom_below, shuffles_below,
+  shuffles_overpaying, spare_bounds_risk,
+}
+import ./money { Amount, Money, cent, max_amount, whole }
 import ./plan { Plan, RoundingUnit, Tiers, max_cards }
 import ./played { cards_left }
 import ./shuffles { all_shuffles_over, every_shuffle_is_counted, factorial, shuffles_with }
@@ -133,26 +141,29 @@ fn largest_affordable(
     }
   }
 
-  var top = ceiling
+  var top = ceiling, stretches = 1
   while top >= 0 {
     invariant is_multiple(top, unit)
 
-    // Every multiple above this stretch has been ruled out.
+    // Every multiple above this run has been ruled out.
     invariant every seed: Money {
       if top < seed <= ceiling and is_multiple(seed, unit) { not is_affordable(season.plan, seed) }
     }
 
-    forecast = season.forecast(top)
-    bottom = top - round_down(top - stretch_start(forecast), unit)
-    if repays(forecast, bottom) {
-      largest = forecast.percentile_between(bottom, top, season.plan.loss_limit_percent)
-      proof affordable_up_to(season.plan, bottom, top, largest)
-      proof unaffordable_from(season.plan, bottom, top, largest + cent)
+    run = Run(season, top, unit, stretches)
+    proof run_bounds_risk(season.plan, run, top, unit)
+    if not is_enough(season, run.most) {
+      top = run.bottom - unit
+      stretches = 2 * run.stretches
+    } else if run.stretches > 1 {
+      stretches = run.stretches / 2
+    } else {
+      limit = season.plan.loss_limit_percent
+      largest = season.forecast(top).percentile_between(run.bottom, top, limit)
+      proof affordable_up_to(season.plan, run.bottom, top, largest)
+      proof unaffordable_from(season.plan, run.bottom, top, largest + cent)
       return round_down(largest, unit)
     }
-
-    proof unaffordable_from(season.plan, bottom, top, bottom)
-    top = bottom - unit
   }
 
   none
@@ -177,16 +188,71 @@ pub fn largest_unaffordable(season: Season, floor: Money, ceiling: Money) -> Mon
     are_affordable(season.plan, floor, ceiling)
   }
 
-  var top = ceiling
+  var top = ceiling, stretches = 1
   while top >= floor {
-    forecast = season.forecast(top)
-    if not repays(forecast, top) { return top }
-    bottom = stretch_start(forecast)
-    proof affordable_up_to(season.plan, bottom, top, top)
-    top = bottom - cent
+    run = Run(season, top, cent, stretches)
+    proof run_bounds_risk(season.plan, run, top, cent)
+    if is_enough(season, run.least) {
+      top = run.bottom - cent
+      stretches = 2 * run.stretches
+    } else if run.stretches > 1 {
+      stretches = run.stretches / 2
+    } else {
+      return top
+    }
   }
 
   none
+}
+
+// The multiples of a unit in some neighboring stretches, from `bottom` up. After each week, any of
+// them has from `least` to `most` to spare for consolation prizes, once it's been repaid.
+data Run { bottom: Money, stretches: Int, least: List<Money>, most: List<Money> }
+
+// Goes down from `top`, through this many stretches if there are that many.
+fn Run.new(season: Season, top: Money, unit: RoundingUnit, stretches: Int) -> Run {
+  require top >= 0, season.plan.played.is_empty()
+  proved require is_multiple(top, unit)
+  claim is_run(season.plan, result, top, unit)
+
+  var run = Run.of_stretch(season, top, unit)
+  while run.stretches < stretches and run.bottom >= unit {
+    invariant is_run(season.plan, run, top, unit)
+
+    below = Run.of_stretch(season, run.bottom - unit, unit)
+    run = Run {
+      bottom: below.bottom,
+      stretches: run.stretches + 1,
+      least: List.filled_by(run.least.size, week => min(run.least[week], below.least[week])),
+      most: List.filled_by(run.most.size, week => max(run.most[week], below.most[week])),
+    }
+  }
+
+  run
+}
+
+fn Run.of_stretch(season: Season, top: Money, unit: RoundingUnit) -> Run {
+  require top >= 0, season.plan.played.is_empty()
+  proved require is_multiple(top, unit)
+  claim is_run(season.plan, result, top, unit)
+
+  forecast = season.forecast(top)
+  bottom = top - round_down(top - stretch_start(forecast), unit)
+  proof same_proceeds_throughout(season.plan, bottom, top)
+  Run {
+    bottom,
+    stretches: 1,
+    least: forecast.weeks.map(books => books.proceeds - top),
+    most: forecast.weeks.map(books => books.proceeds - bottom),
+  }
+}
+
+// Whether a loss is within the limit, for a season that has this much to spare after each week.
+fn is_enough(season: Season, to_spare: [Money]) -> Bool {
+  require to_spare.size == season.plan.latest_week() + 1
+  claim result == seldom_overpays(season.plan, to_spare)
+
+  season.chance_of_overpaying(to_spare).is_within(season.plan.loss_limit_percent)
 }
 
 fn repays(forecast: Forecast, amount: Money) -> Bool {

@@ -205,3 +205,39 @@ pub proof fn falls_short_of_more(plan: Plan, seed: Money, less: Money, more: Mon
   proceeds = proceeds_after(plan, seed, week_after(plan, misses))
   fewer_shuffles_over(cards_left(plan), misses, proceeds - more, proceeds - less)
 }
+
+// With no less to spare in any week, no more shuffles fall short, and the other way around.
+pub proof fn spare_bounds_risk(plan: Plan, seed: Money, amount: Money, to_spare: [Money]) {
+  require to_spare.size == last_week(plan) + 1
+  claim if every week, spare in to_spare { proceeds_after(plan, seed, week) - amount <= spare } {
+    shuffles_overpaying(plan, to_spare) <= shuffles_below(plan, seed, amount)
+  } by {
+    prove every n in 0..cards_left(plan).losing_cards() + 1 {
+      overpaying(plan, to_spare, n) <= falling_short(plan, seed, amount, n)
+    } by {
+      week = week_after(plan, n)
+      fewer_shuffles_over(
+        cards_left(plan),
+        n,
+        proceeds_after(plan, seed, week) - amount,
+        to_spare[week],
+      )
+    }
+  }
+
+  claim if every week, spare in to_spare { spare <= proceeds_after(plan, seed, week) - amount } {
+    shuffles_below(plan, seed, amount) <= shuffles_overpaying(plan, to_spare)
+  } by {
+    prove every n in 0..cards_left(plan).losing_cards() + 1 {
+      falling_short(plan, seed, amount, n) <= overpaying(plan, to_spare, n)
+    } by {
+      week = week_after(plan, n)
+      fewer_shuffles_over(
+        cards_left(plan),
+        n,
+        to_spare[week],
+        proceeds_after(plan, seed, week) - amount,
+      )
+    }
+  }
+}

@@ -13,6 +13,67 @@ spec fn is_stretch(plan: Plan, bottom: Money, top: Money) -> Bool {
     and every week in 0..plan.latest_week() { top - bottom <= slack_after(plan, top, week) }
 }
 
+spec fn is_run(plan: Plan, run: Run, top: Money, unit: Money) -> Bool {
+  0 <= run.bottom <= top
+    and is_multiple(run.bottom, unit)
+    and run.stretches >= 1
+    and run.least.size == run.most.size == plan.latest_week() + 1
+    and every seed: Money {
+      if run.bottom <= seed <= top and is_multiple(seed, unit) { has_in_bounds(plan, run, seed) }
+    }
+    and (run.stretches > 1 or is_one_stretch(plan, run, top))
+}
+
+spec fn has_in_bounds(plan: Plan, run: Run, seed: Money) -> Bool {
+  every week in 0..min(run.least.size, run.most.size) {
+    run.least[week] <= proceeds_after(plan, seed, week) - seed <= run.most[week]
+  }
+}
+
+// A single stretch's bounds are exact.
+spec fn is_one_stretch(plan: Plan, run: Run, top: Money) -> Bool {
+  is_stretch(plan, run.bottom, top)
+    and every week, spare in run.least { spare == proceeds_after(plan, top, week) - top }
+    and every week, spare in run.most { spare == proceeds_after(plan, top, week) - run.bottom }
+}
+
+spec fn seldom_overpays(plan: Plan, to_spare: [Money]) -> Bool {
+  shuffles_overpaying(plan, to_spare) * whole
+    <= factorial(cards_left(plan).size()) * plan.loss_limit_percent.units
+}
+
+proof fn run_bounds_risk(plan: Plan, run: Run, top: Money, unit: Money) {
+  require is_run(plan, run, top, unit), plan.latest_week() == last_week(plan)
+  claim every seed: Money {
+    if run.bottom <= seed <= top and is_multiple(seed, unit) {
+      (is_affordable(plan, seed) or not seldom_overpays(plan, run.least))
+        and (seldom_overpays(plan, run.most) or not is_affordable(plan, seed))
+    }
+  } by {
+    spare_bounds_risk(plan, seed, seed, run.least)
+    spare_bounds_risk(plan, seed, seed, run.most)
+  }
+
+  claim if run.stretches == 1 {
+    seldom_overpays(plan, run.least) == is_affordable(plan, top)
+      and seldom_overpays(plan, run.most) == can_repay(plan, top, run.bottom)
+  }
+
+  spare_bounds_risk(plan, top, top, run.least)
+  spare_bounds_risk(plan, top, run.bottom, run.most)
+}
+
+proof fn same_proceeds_throughout(plan: Plan, bottom: Money, top: Money) {
+  require is_stretch(plan, bottom, top)
+  claim every seed: Money, week: Int {
+    if bottom <= seed <= top and 0 <= week <= plan.latest_week() {
+      proceeds_after(plan, seed, week) == proceeds_after(plan, top, week)
+    }
+  } by {
+    same_proceeds(plan, bottom, top, seed, week)
+  }
+}
+
 proof fn affordable_up_to(plan: Plan, bottom: Money, top: Money, amount: Money) {
   require is_stretch(plan, bottom, top)
   claim every seed: Money {
