@@ -37,7 +37,7 @@ None.
 - Consolation prizes come from the charity's share, never from the jackpot.
 - The first jackpot card ends the season, even if the deck has several.
 - Takings may fall from one row to the next, as well as rise.
-- A plan isn't refused for being costly to count, even if it may use up the memory.
+- A plan isn't refused or warned of for being costly to count, even if it may use up the memory.
 - The limit bounds only the chance of a loss, and not its size. A chance may equal the limit.
 - A chance has two decimal places, and is judged by its exact fraction. So 1/54 is shown as 1.85%,
   and is OVER a limit of 1.85%.

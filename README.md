@@ -51,13 +51,30 @@ have four decimal places.
 | `loss_limit_percent` | The largest chance of an overall loss that you accept, below 100 | required |
 | `played` | The weeks that are over, as [below](#a-season-thats-under-way) | none |
 
+### Costly plans
+
 Time and memory grow with the number of different totals that the consolation prizes can add up to,
 leaving out the deck's commonest card. An ordinary plan takes a fraction of a second, even if 20 of
-its cards pay different prizes in odd cents. There's no cap: 53 such cards take 4 seconds and 300 MB
-if they pay up to $100, 30 seconds and 2.5 GB up to $1,000, and may use up the memory beyond that.
-Rounding their prizes to whole dollars makes such a plan nearly a hundred times cheaper. A deck of
-1,000 can take 15 seconds or more if most of its cards pay, or if the season runs for many years and
-its takings go up and down.
+its cards pay different prizes in odd cents. There's no cap and no warning: 53 such cards take 4
+seconds and 300 MB if they pay up to $100, 30 seconds and 2.5 GB up to $1,000, and may use up the
+memory beyond that. Rounding their prizes to whole dollars makes such a plan nearly a hundred times
+cheaper.
+
+A large deck can be costly with only a few kinds of prize, or with no cents to round away. These were
+measured with the example's takings and a season of 52 weeks:
+
+| Deck | Time | Memory |
+|-|-|-|
+| Of 1,000 cards, 100 pay $4.99, 80 pay $12.50, 60 pay $19.95, 40 pay $52.37 and 20 pay $101.13 | 55 seconds | 6.5 GB |
+| The same, in whole dollars | 3 seconds | 100 MB |
+| Of 500 cards, the losing ones pay $1, $2, $3 and so on | 70 seconds | 2.2 GB |
+
+A deck of 1,000 can also take 15 seconds or more if most of its cards pay.
+
+Hundreds of rows of `takings` add little. A year with 1,000 cards, 370 of which pay one of four
+whole-dollar prizes, takes 2 seconds with one row, 2.5 with 201, 5 with 10,000 and 12 with 50,000.
+Rows cost more in a longer season: 2,000 of them over 1,000 weeks take 4 seconds if they rise, and 30
+if they go up and down.
 
 ## Rounding the suggestion
 
@@ -205,13 +222,16 @@ those for the suggestion at the top of src/opening.stet.
   decks of 52 to 54 cards with a club's amounts. Both have fractional percentages and several cards
   of a kind. A full deck has up to three kinds of consolation card. Both are also played for up to
   eight weeks, which checks the table of the season so far and the totals below it. Both are
-  also run with a rounded suggestion.
+  also run with a rounded suggestion. Small games whose affordable jackpots have gaps are run with
+  every rounding, and their suggestion and warnings are checked against every cent.
 - That the formulas are the game's rules, by the same model. On decks of up to five cards, it also
   tries every opening jackpot.
 - The average, and that the books show the earliest week when several tie, by the same model.
 - Reading a plan, the messages, and exit codes 1, 2 and 3. A test mistypes the example at random,
   and checks that each message gives its line just once. A mistake that names a week has no line.
 - That the program finishes, and that the largest plans don't overflow.
+- That a year with 1,000 cards and 200 to 1,000 rows of takings, rounded or not, takes at most five
+  times as long as with its first row alone.
 
 ## What's checked at run time
 
