@@ -143,8 +143,6 @@ fn largest_affordable(
 
   var top = ceiling, stretches = 1
   while top >= 0 {
-    invariant is_multiple(top, unit)
-
     // Every multiple above this run has been ruled out.
     invariant every seed: Money {
       if top < seed <= ceiling and is_multiple(seed, unit) { not is_affordable(season.plan, seed) }

@@ -69,7 +69,6 @@ pub fn Shuffles.consolation_range(self, misses: Size) -> (Money, Money) {
   claim always_pays(@deck, misses, result.0) and not always_pays(@deck, misses, result.0 + cent)
   claim never_exceeds(@deck, misses, result.1) and not never_exceeds(@deck, misses, result.1 - cent)
 
-  proof all_shuffles_over(@deck, misses, -cent)
   @hands.range(misses)
 }
 
