@@ -1,4 +1,4 @@
-const example: [u8] = embed "../examples/queen-of-hearts.json"
+import ./examples { example }
 
 test "the crowd grows in the week after the jackpot reaches a tier" {
   weeks = weekly_books(Plan.parse(example), 520)

@@ -1,3 +1,4 @@
+import ./examples { example }
 import ./games { SmallGame, Takings, Turns, plan_for, played_on }
 import ./model { Course, Draw, Game, Night, how_often }
 import ./plan { Entry }
@@ -112,8 +113,6 @@ test "an average that falls on half a cent goes to the even cent" {
   season = Season(plan_for(game))
   expect season.forecast(0).average().units == average
 }
-
-const example: [u8] = embed "../examples/queen-of-hearts.json"
 
 test "the forecast starts at the next draw, without the cards that were turned" {
   played: List<Entry> = [

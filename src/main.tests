@@ -1,20 +1,13 @@
 // These tests run the real main on a simulated machine.
 import server/scenarios { CommandResult, run_command, start_command }
-
-const example: [u8] = embed "../examples/queen-of-hearts.json"
-const example_report: [u8] = embed "../examples/queen-of-hearts.txt"
-const under_way: [u8] = embed "../examples/under-way.json"
-const under_way_report: [u8] = embed "../examples/under-way.txt"
-
-fn with_tool(scene: fn()) {
-  scenarios.run(main, autostart: false, files: [("plan.json", example.utf8_lossy())], scene)
-}
+import ./command { expect_refusal, expect_report, with_tool }
+import ./examples { example, example_report, under_way, under_way_report }
 
 test "a plan comes from a file or from standard input" with scenarios {
   with_tool(() => {
     from_file = run_command("plan.json")
     expect from_file.stdout.contains("A deck of 54, with 1 jackpot card and 9 consolation cards.")
-    expect run_command("-", input: example.utf8_lossy()) == from_file
+    expect run_command("-", input: example) == from_file
   })
 }
 
@@ -25,33 +18,26 @@ test "the example's whole report" with scenarios {
 }
 
 test "the whole report of a season that's under way" with scenarios {
-  with_tool(() => {
-    expect run_command("-", input: under_way)
-      == CommandResult { stdout: under_way_report.utf8_lossy() }
-  })
+  expect_report(under_way, under_way_report)
 }
 
 test "an empty list of played weeks changes nothing" with scenarios {
   source = example.replace(`"opening_jackpot"`, `"played": [], "opening_jackpot"`)
-  with_tool(() => {
-    expect run_command("-", input: source) == CommandResult { stdout: example_report.utf8_lossy() }
-  })
+  expect_report(source, example_report)
 }
 
 test "a mistake in the plan is reported with its place" with scenarios {
-  with_tool(() => {
-    expect run_command("-", input: example.utf8_lossy().replace("350", "-350")) == CommandResult {
-      exit_code: 1,
-      stderr: "jackpot: line 12: expenses.setup: must be from 0 to a trillion\n",
-    }
-  })
+  expect_refusal(
+    example.replace("350", "-350"),
+    "line 12: expenses.setup: must be from 0 to a trillion",
+  )
 }
 
 test "a misspelled name's line is given once" with scenarios {
-  with_tool(() => {
-    expect run_command("-", input: example.utf8_lossy().replace("setup", "stup")).stderr
-      == "jackpot: line 12: stup isn't allowed here. Did you mean setup?\n"
-  })
+  expect_refusal(
+    example.replace("setup", "stup"),
+    "line 12: stup isn't allowed here. Did you mean setup?",
+  )
 }
 
 test "a syntax error's line is given once" with scenarios {
@@ -63,10 +49,7 @@ test "a syntax error's line is given once" with scenarios {
       "must be JSON, which doesn't allow comments, but has a '/' at line 20, column 27",
     ),
   )
-  with_tool(() => {
-    expect run_command("-", input: example.utf8_lossy().replace(written, mistyped))
-      == CommandResult { exit_code: 1, stderr: "jackpot: {reason}\n" }
-  })
+  expect_refusal(example.replace(written, mistyped), reason)
 }
 
 test "a syntax error that's worded without its line still gets one" with scenarios {
@@ -74,10 +57,7 @@ test "a syntax error that's worded without its line still gets one" with scenari
     (`{ "deck" 54 }`, "line 1: must be JSON, but has a syntax error at byte 9"),
     ("\{\n\"deck\":", "line 2: must be JSON, but ends too soon"),
   )
-  with_tool(() => {
-    expect run_command("-", input: source)
-      == CommandResult { exit_code: 1, stderr: "jackpot: {message}\n" }
-  })
+  expect_refusal(source, message)
 }
 
 type Place = Int where 0 <= it <= example.size
@@ -147,7 +127,7 @@ test "whatever is mistyped, the message gives its line, and only once" (
 test "a mistake in the played weeks is reported with its week, and no report" with scenarios {
   played = `"played": [{ "takings": 712 }, { "takings": 650, "prize": 75 }], "opening_jackpot"`
   expect_refusal(
-    example.utf8_lossy().replace(`"opening_jackpot"`, played),
+    example.replace(`"opening_jackpot"`, played),
     "played: week 2 turns a losing card that pays $75.00, but the deck has none left",
   )
 }
@@ -193,19 +173,6 @@ fn small_plan(deck: Str, final: Str, played: Str) -> Text {
     }
     `
   template.replace("DECK", deck).replace("FINAL", final).replace("PLAYED", played)
-}
-
-fn expect_report(source: Str, stdout: Str) {
-  with_tool(() => {
-    expect run_command("-", input: source) == CommandResult { stdout }
-  })
-}
-
-fn expect_refusal(source: Str, message: Str) {
-  with_tool(() => {
-    expect run_command("-", input: source)
-      == CommandResult { exit_code: 1, stderr: "jackpot: {message}\n" }
-  })
 }
 
 test "only the final night is left" with scenarios {
@@ -385,7 +352,7 @@ test "played weeks with no opening jackpot are refused" with scenarios {
 }
 
 test "the example's suggestion is rounded, and the rest of the report is for it" with scenarios {
-  source = example.utf8_lossy().replace(`"opening_jackpot": 500`, `"round_suggestion_to": 50`)
+  source = example.replace(`"opening_jackpot": 500`, `"round_suggestion_to": 50`)
   expect_report(source, """
     THE SEASON
     A deck of 54, with 1 jackpot card and 9 consolation cards.

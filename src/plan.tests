@@ -1,4 +1,4 @@
-const example: [u8] = embed "../examples/queen-of-hearts.json"
+import ./examples { example }
 
 // Why the example is refused once `original` is replaced in it.
 fn refusal(original: Str, replacement: Str) -> Text {

@@ -1,11 +1,10 @@
 import time
+import ./examples { example, example_game }
 import ./games { ClubGame, ClubSum, PatchyGame, SmallGame, Takings, Turns, plan_for, played_on }
 import ./model { Game, Pile }
 import ./money { Amount }
 import ./plan { Dates, Deck, Expenses, Tier }
 import ./printed { expect_true_advice, expect_true_report }
-
-const example: [u8] = embed "../examples/queen-of-hearts.json"
 
 fn unseeded() -> Plan { Plan { ..Plan.parse(example), opening_jackpot: none } }
 
@@ -206,30 +205,6 @@ test "a full deck's season under way is the model's too" (
 ) {
   game = played_on(club.game(), turns, cents: 37_13)
   expect_true_report(write(plan_for(game, seed)), game, seed)
-}
-
-const example_game = Game {
-  jackpot_cards: 1,
-  blanks: 44,
-  consolation: [
-    Pile { cards: 2, prize: 250_00 },
-    Pile { cards: 3, prize: 100_00 },
-    Pile { cards: 4, prize: 50_00 },
-  ],
-  final_week: 16,
-  to_jackpot: 400_000,
-  to_winner: 100_000,
-  fee: 25_000,
-  setup: 350_00,
-  weekly: 60_00,
-  tiers: [
-    (0, 600_00),
-    (1000_00, 900_00),
-    (2500_00, 1600_00),
-    (5000_00, 3000_00),
-    (10000_00, 4500_00),
-  ],
-  limit: 50_000,
 }
 
 test "the example's figures are the model's" {
