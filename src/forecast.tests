@@ -1,5 +1,5 @@
 import ./examples { example }
-import ./games { SmallGame, Takings, Turns, plan_for, played_on }
+import ./games { SmallGame, Takings, Turns, plain_game, plan_for, played_on }
 import ./model { Course, Draw, Game, Night, how_often }
 import ./plan { Entry }
 
@@ -96,20 +96,7 @@ test "the average is the model's, to half a cent" (small: SmallGame, seed: Takin
 test "an average that falls on half a cent goes to the even cent" {
   // Two cards give one week's takings or two, so the average is one and a half times them.
   (takings, average) = each((1, 2), (3, 4))
-  game = Game {
-    jackpot_cards: 1,
-    blanks: 1,
-    consolation: [],
-    final_week: 2,
-    to_jackpot: 0,
-    to_winner: 0,
-    fee: 0,
-    setup: 0,
-    weekly: 0,
-    tiers: [(0, takings)],
-    limit: 0,
-  }
-
+  game = Game { ..plain_game, blanks: 1, final_week: 2, to_jackpot: 0, tiers: [(0, takings)] }
   season = Season(plan_for(game))
   expect season.forecast(0).average().units == average
 }

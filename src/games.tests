@@ -1,7 +1,25 @@
-// The games that tests draw, and the plans that give them to the program.
+// The games that tests draw or write by hand, and the plans that give them to the program. Amounts
+// are in cents, and percentages in millionths.
 import time
 import ./model { Draw, Game, Night, Pile, million }
 import ./plan { Plan }
+
+// A game that's written by hand says how it differs from this one, in which the charity keeps $50 a
+// week, and the season may last until the last of four cards.
+pub const plain_game = Game {
+  jackpot_cards: 1,
+  blanks: 3,
+  consolation: [],
+  final_week: 4,
+  to_jackpot: 500_000,
+  to_winner: 0,
+  fee: 0,
+  setup: 0,
+  weekly: 0,
+  tiers: [(0, 100_00)],
+  limit: 500_000,
+  first_date: time.Date { year: 2027, month: 3, day: 5 },
+}
 
 pub type Cents = Int where 0 <= it <= 12
 pub type Takings = Int where 0 <= it <= 40
@@ -162,14 +180,14 @@ fn tiers(first_takings: Int, later: [(Int, Int)]) -> List<(Int, Int)> {
   rows
 }
 
-// The seasons begin before a leap day.
-pub fn date_of(week: Int) -> time.Date {
-  time.Date { year: 2028, month: 2, day: 1 }.plus_days(7 * (week - 1))
-    else panic("it's a few years on")
+// The game as the program would read it.
+pub fn plan_for(game: Game, opening_jackpot: Int? = none, entries: [Str] = []) -> Plan {
+  Plan.parse(json_for(game, opening_jackpot, entries))
 }
 
-// The game as a treasurer would write it, and the program would read it.
-pub fn plan_for(game: Game, opening_jackpot: Int? = none) -> Plan {
+// The game as a treasurer would write it. `entries` are further played weeks, which are given as
+// JSON so that they can hold mistakes.
+pub fn json_for(game: Game, opening_jackpot: Int? = none, entries: [Str] = []) -> Text {
   kinds =
     game.consolation.map(pile => "\{\"cards\": {pile.cards}, \"prize\": {amount(pile.prize)}}")
   rows = game.tiers.map(
@@ -177,14 +195,15 @@ pub fn plan_for(game: Game, opening_jackpot: Int? = none) -> Plan {
   )
   opening = if opening_jackpot is some(seed) { "\"opening_jackpot\": {amount(seed)}," } else { "" }
   rounding = game.round_to.map(unit => "\"round_suggestion_to\": {amount(unit)},") else ""
-  Plan.parse("""
+  played = game.played.map(night => entry_for(night)) + entries.map(entry => copy entry)
+  """
     \{
       "deck": \{
         "cards": {game.cards()},
         "jackpot_cards": {game.jackpot_cards},
         "consolation": [{kinds.join(", ")}]
       },
-      "dates": \{ "first": "{date_of(1)}", "final": "{date_of(game.final_week)}" },
+      "dates": \{ "first": "{game.date_of(1)}", "final": "{game.date_of(game.final_week)}" },
       "shares": \{
         "jackpot_percent": {percentage(game.to_jackpot)},
         "raffle_winner_percent": {percentage(game.to_winner)},
@@ -194,10 +213,10 @@ pub fn plan_for(game: Game, opening_jackpot: Int? = none) -> Plan {
       "takings": [{rows.join(", ")}],
       {opening}
       {rounding}
-      "played": [{game.played.map(night => entry_for(night)).join(", ")}],
+      "played": [{played.join(", ")}],
       "loss_limit_percent": {percentage(game.limit)}
     }
-    """)
+    """
 }
 
 fn entry_for(night: Night) -> Text {

@@ -2,6 +2,8 @@
 import server/scenarios { CommandResult, run_command, start_command }
 import ./command { expect_refusal, expect_report, with_tool }
 import ./examples { example, example_report, under_way, under_way_report }
+import ./games { json_for, plain_game, plan_for }
+import ./model { Game, Pile }
 
 test "a plan comes from a file or from standard input" with scenarios {
   with_tool(() => {
@@ -159,42 +161,36 @@ test "a report that nobody can read isn't passed off as written" with scenarios 
   })
 }
 
-fn small_plan(deck: Str, final: Str, played: Str) -> Text {
-  template = `
-    {
-      "deck": DECK,
-      "dates": { "first": "2027-03-05", "final": "FINAL" },
-      "shares": { "jackpot_percent": 50, "fee_percent": 2.5 },
-      "expenses": { "setup": 40, "weekly": 10 },
-      "takings": [{ "from_jackpot": 0, "weekly": 200 }, { "from_jackpot": 300, "weekly": 400 }],
-      "opening_jackpot": 100,
-      "loss_limit_percent": 10,
-      "played": PLAYED
-    }
-    `
-  template.replace("DECK", deck).replace("FINAL", final).replace("PLAYED", played)
+const thirteen_cards = Game {
+  ..plain_game,
+  blanks: 10,
+  consolation: [Pile { cards: 2, prize: 20_00 }],
+  final_week: 6,
+  fee: 25_000,
+  setup: 40_00,
+  weekly: 10_00,
+  tiers: [(0, 200_00), (300_00, 400_00)],
+  limit: 100_000,
 }
 
 test "only the final night is left" with scenarios {
-  source = small_plan(
-    deck: `
-      {
-        "cards": 8,
-        "jackpot_cards": 2,
-        "consolation": [
-          { "cards": 1, "prize": 60 }, { "cards": 2, "prize": 25 }, { "cards": 1, "prize": 60 }
-        ]
-      }
-      `,
-    final: "2027-03-26",
-    played: `
-      [
-        { "takings": 199.99, "prize": 60 },
-        { "called_off": true, "expenses": 15 },
-        { "takings": 200, "prize": 60, "expenses": 0, "called_off": false }
-      ]
-      `,
-  )
+  game = Game {
+    ..thirteen_cards,
+    jackpot_cards: 2,
+    blanks: 2,
+    consolation: [
+      Pile { cards: 1, prize: 60_00 },
+      Pile { cards: 2, prize: 25_00 },
+      Pile { cards: 1, prize: 60_00 },
+    ],
+    final_week: 4,
+  }
+
+  source = json_for(game, 100_00, [
+    `{ "takings": 199.99, "prize": 60 }`,
+    `{ "called_off": true, "expenses": 15 }`,
+    `{ "takings": 200, "prize": 60, "expenses": 0, "called_off": false }`,
+  ])
   expect_report(source, """
     THE SEASON
     A deck of 8, with 2 jackpot cards and 4 consolation cards.
@@ -242,11 +238,9 @@ test "only the final night is left" with scenarios {
 }
 
 test "only the jackpot card is left" with scenarios {
-  source = small_plan(
-    deck: `{ "cards": 3, "consolation": [{ "cards": 1, "prize": 500 }] }`,
-    final: "2027-04-09",
-    played: `[{ "takings": 400, "prize": 0 }, { "takings": 0, "prize": 500 }]`,
-  )
+  game = Game { ..thirteen_cards, blanks: 1, consolation: [Pile { cards: 1, prize: 500_00 }] }
+  source =
+    json_for(game, 100_00, [`{ "takings": 400, "prize": 0 }`, `{ "takings": 0, "prize": 500 }`])
   expect_report(source, """
     THE SEASON
     A deck of 3, with 1 jackpot card and 1 consolation card.
@@ -293,18 +287,13 @@ test "only the jackpot card is left" with scenarios {
 }
 
 test "a blank that's gone is named before a later mistake" with scenarios {
-  source = small_plan(
-    deck: `{ "cards": 5, "consolation": [{ "cards": 3, "prize": 20 }] }`,
-    final: "2027-04-23",
-    played: `
-      [
-        { "takings": 210 },
-        { "called_off": true },
-        { "takings": 190 },
-        { "takings": 250, "prize": 75 }
-      ]
-      `,
-  )
+  consolation: List<Pile> = [Pile { cards: 3, prize: 20_00 }]
+  source = json_for(Game { ..thirteen_cards, blanks: 1, consolation, final_week: 8 }, 100_00, [
+    `{ "takings": 210 }`,
+    `{ "called_off": true }`,
+    `{ "takings": 190 }`,
+    `{ "takings": 250, "prize": 75 }`,
+  ])
   expect_refusal(
     source,
     "played: week 3 turns a losing card that pays $0.00, but the deck has none left",
@@ -312,18 +301,12 @@ test "a blank that's gone is named before a later mistake" with scenarios {
 }
 
 test "an entry for the final week is refused" with scenarios {
-  source = small_plan(
-    deck: `{ "cards": 13, "consolation": [{ "cards": 2, "prize": 20 }] }`,
-    final: "2027-03-26",
-    played: `
-      [
-        { "takings": 210 },
-        { "called_off": true },
-        { "takings": 190, "prize": 20 },
-        { "takings": 250 }
-      ]
-      `,
-  )
+  source = json_for(Game { ..thirteen_cards, final_week: 4 }, 100_00, [
+    `{ "takings": 210 }`,
+    `{ "called_off": true }`,
+    `{ "takings": 190, "prize": 20 }`,
+    `{ "takings": 250 }`,
+  ])
   expect_refusal(
     source,
     "played: week 4 can't be entered, since it's the final week, and that night ends the season",
@@ -331,24 +314,14 @@ test "an entry for the final week is refused" with scenarios {
 }
 
 test "a called-off week with takings is refused" with scenarios {
-  source = small_plan(
-    deck: `{ "cards": 13, "consolation": [{ "cards": 2, "prize": 20 }] }`,
-    final: "2027-04-09",
-    played: `[{ "takings": 210 }, { "called_off": true, "takings": 35 }]`,
-  )
+  entries = [`{ "takings": 210 }`, `{ "called_off": true, "takings": 35 }`]
+  source = json_for(thirteen_cards, 100_00, entries)
   expect_refusal(source, "played: week 2 was called off, so it can't have takings")
 }
 
 test "played weeks with no opening jackpot are refused" with scenarios {
-  source = small_plan(
-    deck: `{ "cards": 13, "consolation": [{ "cards": 2, "prize": 20 }] }`,
-    final: "2027-04-09",
-    played: `[{ "takings": 210 }]`,
-  )
-  expect_refusal(
-    source.replace(`"opening_jackpot": 100,`, ""),
-    "opening_jackpot: is needed once weeks have been played",
-  )
+  source = json_for(thirteen_cards, none, [`{ "takings": 210 }`])
+  expect_refusal(source, "opening_jackpot: is needed once weeks have been played")
 }
 
 test "the example's suggestion is rounded, and the rest of the report is for it" with scenarios {
@@ -411,22 +384,18 @@ test "the example's suggestion is rounded, and the rest of the report is for it"
     """)
 }
 
-fn four_card_plan(weekly: Int, limit: Int, more: Str) -> Text {
-  """
-    \{
-      "deck": \{ "cards": 4, "consolation": [\{ "cards": 1, "prize": 50 }] },
-      "dates": \{ "first": "2027-03-05", "final": "2027-03-26" },
-      "shares": \{ "jackpot_percent": 50, "fee_percent": 2.5 },
-      "takings": [\{ "from_jackpot": 0, "weekly": {weekly} }],
-      {more}
-      "loss_limit_percent": {limit}
-    }
-    """
+// Its largest affordable jackpot is $92.50.
+const four_cards = Game {
+  ..plain_game,
+  blanks: 2,
+  consolation: [Pile { cards: 1, prize: 50_00 }],
+  fee: 25_000,
+  tiers: [(0, 150_00)],
+  limit: 250_000,
 }
 
 test "a jackpot that the plan gives isn't rounded" with scenarios {
-  more = `"opening_jackpot": 133.33, "round_suggestion_to": 12.5,`
-  expect_report(four_card_plan(weekly: 150, limit: 50, more), """
+  expect_report(json_for(Game { ..four_cards, limit: 500_000, round_to: 12_50 }, 133_33), """
     THE SEASON
     A deck of 4, with 1 jackpot card and 1 consolation card.
     The first draw is on 2027-03-05.
@@ -473,7 +442,7 @@ test "a jackpot that the plan gives isn't rounded" with scenarios {
 }
 
 test "the chance and the worst loss are the rounded jackpot's" with scenarios {
-  expect_report(four_card_plan(weekly: 150, limit: 25, `"round_suggestion_to": 50,`), """
+  expect_report(json_for(Game { ..four_cards, round_to: 50_00 }), """
     THE SEASON
     A deck of 4, with 1 jackpot card and 1 consolation card.
     The first draw is on 2027-03-05.
@@ -519,36 +488,40 @@ test "the chance and the worst loss are the rounded jackpot's" with scenarios {
     """)
 }
 
-test "a suggestion that's round, $0.00, NONE or absent is reported as without rounding"
-    with scenarios {
-  played = `"opening_jackpot": 92.25, "played": [{ "takings": 162.4, "prize": 50 }],`
-  (weekly, limit, more, unit, title) = each(
-    (200, 25, "", 20, "LARGEST AFFORDABLE OPENING JACKPOT: $140.00"),
-    (0, 75, "", 100, "LARGEST AFFORDABLE OPENING JACKPOT: $0.00"),
-    (150, 10, `"expenses": { "setup": 100 },`, 25, "LARGEST AFFORDABLE OPENING JACKPOT: NONE"),
-    (150, 25, played, 50, "THE SEASON SO FAR"),
+test "a suggestion that's round, $0.00 or NONE is reported as without rounding" with scenarios {
+  (game, round_to, largest) = each(
+    (Game { ..four_cards, tiers: [(0, 200_00)] }, 20_00, "$140.00"),
+    (Game { ..four_cards, tiers: [(0, 0)], limit: 750_000 }, 100_00, "$0.00"),
+    (Game { ..four_cards, setup: 100_00, limit: 100_000 }, 25_00, "NONE"),
   )
-  unrounded = report.write(Plan.parse(four_card_plan(weekly, limit, more)))
-  expect unrounded.lines()[5] == title
-  expect_report(four_card_plan(weekly, limit, "{more} \"round_suggestion_to\": {unit},"), unrounded)
+  unrounded = report.write(plan_for(game))
+  expect unrounded.lines()[5] == "LARGEST AFFORDABLE OPENING JACKPOT: {largest}"
+  expect_report(json_for(Game { ..game, round_to }), unrounded)
+}
+
+test "a season that's under way is reported as without rounding" with scenarios {
+  entries = [`{ "takings": 162.4, "prize": 50 }`]
+  unrounded = report.write(plan_for(four_cards, 92_25, entries))
+  expect unrounded.lines()[5] == "THE SEASON SO FAR"
+  expect_report(json_for(Game { ..four_cards, round_to: 50_00 }, 92_25, entries), unrounded)
 }
 
 test "a multiple that's above the largest affordable jackpot is said not to be used"
     with scenarios {
-  unrounded = report.write(Plan.parse(four_card_plan(weekly: 150, limit: 25, "")))
+  unrounded = report.write(plan_for(four_cards))
   title = "LARGEST AFFORDABLE OPENING JACKPOT: $92.50\n"
   line = "No multiple of $100.00 above $0.00 is affordable, so this isn't rounded.\n"
   expect unrounded.contains(title)
   expect_report(
-    four_card_plan(weekly: 150, limit: 25, `"round_suggestion_to": 100,`),
+    json_for(Game { ..four_cards, round_to: 100_00 }),
     unrounded.replace(title, title + line),
   )
 }
 
 test "rounding to 0 is refused, even once the season is under way" with scenarios {
-  more = each("", `"opening_jackpot": 50, "played": [{ "takings": 150 }],`)
+  game = Game { ..four_cards, round_to: 0 }
   expect_refusal(
-    four_card_plan(weekly: 150, limit: 25, "{more} \"round_suggestion_to\": 0,"),
-    "line 6: round_suggestion_to: must be from 0.01 to a trillion",
+    each(json_for(game), json_for(game, 50_00, [`{ "takings": 150 }`])),
+    "line 16: round_suggestion_to: must be from 0.01 to a trillion",
   )
 }

@@ -1,6 +1,7 @@
 // A slow model, written from the spec's words, that plays out a season card by card. It works in
 // plain cents and millionths, and uses nothing of the program's.
 import big { Nat }
+import time
 
 pub const million = 1_000_000
 
@@ -21,6 +22,7 @@ pub data Game {
   limit: Int,
   played: List<Night> = [],
   round_to: Int? = none,
+  first_date: time.Date = time.Date { year: 2028, month: 2, day: 1 },  // It's before a leap day.
 }
 
 // A week that has been played. It has no draw if it was called off.
@@ -62,6 +64,10 @@ pub fn how_often(courses: Courses, passes: fn(Course) -> Bool) -> Nat {
 
 pub fn Game.cards(self) -> Int {
   @jackpot_cards + @blanks + @consolation.sum(pile => pile.cards)
+}
+
+pub fn Game.date_of(self, week: Int) -> time.Date {
+  @first_date.plus_days(7 * (week - 1)) else panic("it's a few years on")
 }
 
 // What each losing card of the whole deck pays.

@@ -1,45 +1,28 @@
-import ./games { SmallGame, plan_for }
+import ./games { SmallGame, plain_game, plan_for }
+import ./model { Game }
 
-// Four cards over four weeks, where the charity keeps half of the takings.
-fn season_with(takings: Str, limit: Str) -> Season {
-  template = `
-    {
-      "deck": { "cards": 4 },
-      "dates": { "first": "2027-02-05", "final": "2027-02-26" },
-      "shares": { "jackpot_percent": 50 },
-      "expenses": { "setup": 20 },
-      "takings": TAKINGS,
-      "loss_limit_percent": LIMIT
-    }
-    `
-  Season(Plan.parse(template.replace("TAKINGS", takings).replace("LIMIT", limit)))
-}
+// The charity starts $20 down, and keeps $50 a week.
+const steady = Game { ..plain_game, setup: 20_00, limit: 0 }
+
+// Just $900 to $980 is affordable.
+const late_crowd = Game { ..steady, tiers: [(0, 10_00), (900_00, 2000_00)] }
 
 test "a chance of a loss that equals the limit is allowed" {
-  steady = `[{ "from_jackpot": 0, "weekly": 100 }]`
-  expect largest_affordable(season_with(steady, "0")) == 30
-  expect largest_affordable(season_with(steady, "24.9999")) == 30
-  expect largest_affordable(season_with(steady, "25")) == 80
-  expect largest_affordable(season_with(steady, "99.9999")) == 180
-  expect largest_unaffordable(season_with(steady, "25"), 0, 80) is none
+  (limit, largest): (Int, Money) = each((0, 30), (249_999, 30), (250_000, 80), (999_999, 180))
+  season = Season(plan_for(Game { ..steady, limit }))
+  expect largest_affordable(season) == largest
+  expect largest_unaffordable(season, 0, largest) is none
 }
 
 test "a large jackpot may be affordable when a smaller one isn't" {
-  season = season_with(
-    `[{ "from_jackpot": 0, "weekly": 10 }, { "from_jackpot": 900, "weekly": 2000 }]`,
-    "0",
-  )
+  season = Season(plan_for(late_crowd))
   expect largest_affordable(season) == 980
   expect largest_unaffordable(season, 0, 980) == 899.99
   expect largest_unaffordable(season, 900, 980) is none
 }
 
 test "the suggestion is rounded down only to a jackpot that's affordable" {
-  // Just $900 to $980 is affordable.
-  plan = season_with(
-    `[{ "from_jackpot": 0, "weekly": 10 }, { "from_jackpot": 900, "weekly": 2000 }]`,
-    "0",
-  ).plan
+  plan = plan_for(late_crowd)
   (unit, seed): (RoundingUnit, Money) = each(
     (0.01, 980),
     (0.03, 979.98),
@@ -56,8 +39,8 @@ test "the suggestion is rounded down only to a jackpot that's affordable" {
 }
 
 test "nothing is affordable if the expenses alone make a loss too likely" {
-  expect largest_affordable(season_with(`[{ "from_jackpot": 0, "weekly": 39.98 }]`, "0")) is none
-  expect largest_affordable(season_with(`[{ "from_jackpot": 0, "weekly": 40 }]`, "0")) == 0
+  expect largest_affordable(Season(plan_for(Game { ..steady, tiers: [(0, 39_98)] }))) is none
+  expect largest_affordable(Season(plan_for(Game { ..steady, tiers: [(0, 40_00)] }))) == 0
 }
 
 // The model plays the whole season again for every seed, so its deck has at most five cards.

@@ -1,6 +1,6 @@
 // Reads a printed report back, as a treasurer would, and checks its figures against the model.
 import big { Nat }
-import ./games { date_of, percentage }
+import ./games { percentage }
 import ./model { Course, Courses, Game, how_often, nat }
 
 // `opening_jackpot` is the one that the plan gave, if any.
@@ -25,8 +25,8 @@ fn expect_heading(text: Str, game: Game) {
   expect after(text, "A deck of")[0] == "{game.cards()},"
   expect after(text, "with")[0] == "{game.jackpot_cards}"
   expect after(text, "and")[0] == "{game.consolation.sum(pile => pile.cards)}"
-  expect text.contains("The first draw is on {date_of(1)}.")
-  expect text.contains("On {date_of(game.final_week)} (week {game.final_week}),")
+  expect text.contains("The first draw is on {game.date_of(1)}.")
+  expect text.contains("On {game.date_of(game.final_week)} (week {game.final_week}),")
 }
 
 fn expect_so_far(weeks: Str, summary: Str, game: Game, seed: Int) {
@@ -36,7 +36,7 @@ fn expect_so_far(weeks: Str, summary: Str, game: Game, seed: Int) {
   for at, row in rows {
     [number, date, takings, expected, card, jackpot, proceeds] =
       row else panic("a played week has seven figures")
-    expect number == "{at + 1}" and date == "{date_of(at + 1)}"
+    expect number == "{at + 1}" and date == "{game.date_of(at + 1)}"
     if game.played[at].draw is some(draw) {
       expect cents(takings) == draw.takings and cents(card) == draw.prize
       expect cents(expected) == game.expected_takings(game.so_far(seed, at).jackpot)
@@ -58,7 +58,7 @@ fn expect_so_far(weeks: Str, summary: Str, game: Game, seed: Int) {
   expect cents(deck[3]) == game.prizes().sum() - game.turned().sum()
 
   next = game.played.size + 1
-  expect summary.ends_with("The next draw is on {date_of(next)} (week {next}).")
+  expect summary.ends_with("The next draw is on {game.date_of(next)} (week {next}).")
 }
 
 // Returns the suggested jackpot. Seeds that the report doesn't name are left to the proof.
@@ -229,7 +229,7 @@ fn expect_weeks(text: Str, game: Game, courses: Courses, seed: Int) {
     [number, date, percent, fraction, jackpot, least, most] =
       row else panic("a week has seven figures")
     week = game.played.size + index + 1
-    expect number == "{week}" and date == "{date_of(week)}"
+    expect number == "{week}" and date == "{game.date_of(week)}"
     expect_chance(percent, fraction, game, how_often(courses, course => course.week == week))
 
     ended = courses.keys().filter(course => course.week == week)

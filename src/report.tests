@@ -1,6 +1,8 @@
 import time
 import ./examples { example, example_game }
-import ./games { ClubGame, ClubSum, PatchyGame, SmallGame, Takings, Turns, plan_for, played_on }
+import ./games {
+  ClubGame, ClubSum, PatchyGame, SmallGame, Takings, Turns, plain_game, plan_for, played_on,
+}
 import ./model { Game, Pile }
 import ./money { Amount }
 import ./plan { Dates, Deck, Expenses, Tier }
@@ -60,21 +62,6 @@ test "the worst loss is the suggested jackpot's, whatever the plan opens with" {
     At worst you lose $3,995.00, if the season ends in week 1.
     Take care:
     """)
-}
-
-// The charity keeps $50 a week, and the season may last until the last card.
-const plain_game = Game {
-  jackpot_cards: 1,
-  blanks: 3,
-  consolation: [],
-  final_week: 4,
-  to_jackpot: 500_000,
-  to_winner: 0,
-  fee: 0,
-  setup: 0,
-  weekly: 0,
-  tiers: [(0, 100_00)],
-  limit: 500_000,
 }
 
 // Checks the whole report against the model, and returns the suggested jackpot and its worst loss.
