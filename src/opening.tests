@@ -48,21 +48,12 @@ type TinyGame = SmallGame where it.game().cards() <= 5
 
 test "both searches agree with trying every cent in the model" (tiny: TinyGame) {
   game = tiny.game()
-  var affordable: Money? = none, too_risky: Money? = none, too_risky_below: Money? = none
-
-  // Five weeks take at most 200 cents, so any larger seed is lost for certain.
-  for seed in 0..=200 {
-    if game.is_affordable(seed) {
-      affordable = Money.units(seed)
-      too_risky_below = too_risky
-    } else {
-      too_risky = Money.units(seed)
-    }
-  }
-
+  affordable = game.try_every_seed()
   season = Season(plan_for(game))
-  expect largest_affordable(season) == affordable
-  if affordable is some(largest) {
-    expect largest_unaffordable(season, 0, largest) == too_risky_below
+  largest = affordable.find_last_where(is_safe => is_safe)
+  expect largest_affordable(season)?.units == largest
+  if largest is some(top) {
+    expect largest_unaffordable(season, 0, Money.units(top))?.units
+      == affordable[..top].find_last_where(is_safe => not is_safe)
   }
 }

@@ -10,6 +10,13 @@ import ./printed { expect_true_advice, expect_true_report }
 
 fn unseeded() -> Plan { Plan { ..Plan.parse(example), opening_jackpot: none } }
 
+// Checks the whole report against the model, and its paragraph on the suggestion word for word.
+pub fn expect_advice(game: Game, opening_jackpot: Int?, advice: Str) {
+  text = write(plan_for(game, opening_jackpot))
+  expect_true_report(text, game, opening_jackpot)
+  expect text.split_text("\n\n").get(1) == advice
+}
+
 test "a plan with no opening jackpot is worked out for the suggested one" {
   text = write(unseeded())
   expect text.contains("LARGEST AFFORDABLE OPENING JACKPOT: $325.00\n")
@@ -64,35 +71,54 @@ test "the worst loss is the suggested jackpot's, whatever the plan opens with" {
     """)
 }
 
-// Checks the whole report against the model, and returns the suggested jackpot and its worst loss.
-fn suggested_loss(game: Game, opening_jackpot: Int? = none) -> (Text, Text?) {
-  text = write(plan_for(game, opening_jackpot))
-  expect_true_report(text, game, opening_jackpot)
-  (line_after(text, "OPENING JACKPOT: ") else never, line_after(text, "At worst you lose "))
-}
-
-fn line_after(text: Str, label: Str) -> Text? { (try text.cut_text(label).1).cut('\n').0 }
-
 test "breaking even at worst is losing nothing" {
   game = Game { ..plain_game, blanks: 2, final_week: 3, limit: 0 }
-  expect suggested_loss(game, 500_00) == ("$50.00", "nothing.")
+  expect_advice(game, 500_00, """
+    LARGEST AFFORDABLE OPENING JACKPOT: $50.00
+    Your limit on the chance of an overall loss is 0%.
+    With this jackpot, the chance is 0% (exactly 0).
+    At worst you lose nothing.
+    Every smaller opening jackpot is within the limit too.
+    """)
 }
 
 test "if weeks tie for the worst loss, the earliest is named" {
   game = Game { ..plain_game, blanks: 2, consolation: [Pile { cards: 1, prize: 50_00 }] }
-  expect suggested_loss(game) == ("$100.00", "$50.00, if the season ends in week 1.")
+  expect_advice(game, none, """
+    LARGEST AFFORDABLE OPENING JACKPOT: $100.00
+    Your limit on the chance of an overall loss is 50%.
+    With this jackpot, the chance is 33.33% (exactly 1/3).
+    At worst you lose $50.00, if the season ends in week 1.
+    Every smaller opening jackpot is within the limit too.
+    """)
 }
 
 test "the worst loss can be more than the suggested jackpot" {
   consolation: List<Pile> = [Pile { cards: 1, prize: 400_00 }]
   game = Game { ..plain_game, consolation, final_week: 2, tiers: [(0, 200_00)] }
-  expect suggested_loss(game, 20_00) == ("$100.00", "$300.00, if the season ends in week 2.")
+  expect_advice(game, 20_00, """
+    LARGEST AFFORDABLE OPENING JACKPOT: $100.00
+    Your limit on the chance of an overall loss is 50%.
+    With this jackpot, the chance is 50.00% (exactly 1/2).
+    At worst you lose $300.00, if the season ends in week 2.
+    Every smaller opening jackpot is within the limit too.
+    """)
 }
 
 test "a suggestion of $0.00 has a worst loss, and one of NONE doesn't" {
   game = Game { ..plain_game, setup: 100_00, limit: 250_000 }
-  expect suggested_loss(game) == ("$0.00", "$50.00, if the season ends in week 1.")
-  expect suggested_loss(Game { ..game, limit: 100_000 }) == ("NONE", none)
+  expect_advice(game, none, """
+    LARGEST AFFORDABLE OPENING JACKPOT: $0.00
+    Your limit on the chance of an overall loss is 25%.
+    With this jackpot, the chance is 25.00% (exactly 1/4).
+    At worst you lose $50.00, if the season ends in week 1.
+    The jackpot has to start empty.
+    """)
+  expect_advice(Game { ..game, limit: 100_000 }, none, """
+    LARGEST AFFORDABLE OPENING JACKPOT: NONE
+    No opening jackpot keeps the chance of an overall loss within 10%.
+    Starting from $0.00, it is 25.00% (exactly 1/4).
+    """)
 }
 
 test "a deck of one card ends on the first night" {
@@ -207,17 +233,10 @@ test "a full deck's warning about a smaller jackpot is the model's" {
   expect_true_report(text, game, none)
 }
 
-// Checks the whole report against the model, and returns its paragraph on the suggestion.
-fn advice_for(game: Game, opening_jackpot: Int? = none) -> Text {
-  text = write(plan_for(game, opening_jackpot))
-  expect_true_report(text, game, opening_jackpot)
-  text.split_text("\n\n").get(1) else panic("the suggestion follows the heading")
-}
-
 test "the report warns of a risky jackpot above a rounded suggestion" {
   game = Game { ..example_game, setup: 500_00, limit: 70_000, round_to: 500_00 }
   expect not game.is_affordable(750_00)
-  expect advice_for(game, 750_00) == """
+  expect_advice(game, 750_00, """
     SUGGESTED OPENING JACKPOT: $500.00
     The largest affordable is $827.50, and you asked for a multiple of $500.00.
     Your limit on the chance of an overall loss is 7%.
@@ -227,12 +246,12 @@ test "the report warns of a risky jackpot above a rounded suggestion" {
     Take care: a jackpot between this one and the largest isn't always affordable.
     Anything from $760.00 to $827.50 is within the limit,
     but at $759.99 the chance is 7.51% (exactly 3233509/43045275).
-    """
+    """)
 }
 
 test "the suggestion is the largest affordable multiple, however far down it is" {
   game = Game { ..example_game, setup: 200_00, round_to: 50_00 }
-  expect advice_for(game) == """
+  expect_advice(game, none, """
     SUGGESTED OPENING JACKPOT: $600.00
     The largest affordable is $760.00, and you asked for a multiple of $50.00.
     Your limit on the chance of an overall loss is 5%.
@@ -244,13 +263,13 @@ test "the suggestion is the largest affordable multiple, however far down it is"
     Take care: a jackpot between this one and the largest isn't always affordable.
     Anything from $760.00 to $760.00 is within the limit,
     but at $759.99 the chance is 5.76% (exactly 911303/15812550).
-    """
+    """)
 }
 
 test "if no multiple is affordable, the report says why it isn't rounded" {
   var game = Game { ..example_game, setup: 100_00, limit: 40_000, round_to: 500_00 }
   game.tiers[3] = (4000_00, 3000_00)
-  expect advice_for(game) == """
+  expect_advice(game, none, """
     LARGEST AFFORDABLE OPENING JACKPOT: $760.00
     No multiple of $500.00 above $0.00 is affordable, so this isn't rounded.
     Your limit on the chance of an overall loss is 4%.
@@ -259,7 +278,7 @@ test "if no multiple is affordable, the report says why it isn't rounded" {
     Take care: a smaller jackpot draws a different crowd, and isn't always safer.
     Anything from $760.00 to $760.00 is within the limit,
     but at $759.99 the chance is 5.58% (exactly 5031/90100).
-    """
+    """)
 }
 
 // The charity keeps $250 of one night's takings, or $980 once the jackpot reaches this size.
@@ -269,7 +288,7 @@ fn one_night(crowd_from: Int) -> Game {
 }
 
 test "each warning is given just where there's a gap" {
-  expect advice_for(one_night(910_00), 925_00) == """
+  expect_advice(one_night(910_00), 925_00, """
     SUGGESTED OPENING JACKPOT: $200.00
     The largest affordable is $980.00, and you asked for a multiple of $100.00.
     Your limit on the chance of an overall loss is 0%.
@@ -279,8 +298,8 @@ test "each warning is given just where there's a gap" {
     Take care: a jackpot between this one and the largest isn't always affordable.
     Anything from $910.00 to $980.00 is within the limit,
     but at $909.99 the chance is 100% (exactly 1).
-    """
-  expect advice_for(one_night(700_00)) == """
+    """)
+  expect_advice(one_night(700_00), none, """
     SUGGESTED OPENING JACKPOT: $900.00
     The largest affordable is $980.00, and you asked for a multiple of $100.00.
     Your limit on the chance of an overall loss is 0%.
@@ -289,15 +308,15 @@ test "each warning is given just where there's a gap" {
     Take care: a smaller jackpot draws a different crowd, and isn't always safer.
     Anything from $700.00 to $900.00 is within the limit,
     but at $699.99 the chance is 100% (exactly 1).
-    """
+    """)
 }
 
 test "a largest affordable jackpot of $0.00 says nothing of rounding" {
-  expect advice_for(Game { ..one_night(700_00), tiers: [(0, 0)] }) == """
+  expect_advice(Game { ..one_night(700_00), tiers: [(0, 0)] }, none, """
     LARGEST AFFORDABLE OPENING JACKPOT: $0.00
     Your limit on the chance of an overall loss is 0%.
     With this jackpot, the chance is 0% (exactly 0).
     At worst you lose nothing.
     The jackpot has to start empty.
-    """
+    """)
 }
