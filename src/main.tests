@@ -2,7 +2,7 @@
 import server/scenarios { CommandResult, run_command, start_command }
 import ./command { expect_refusal, expect_report, with_tool }
 import ./examples { example, example_report, under_way, under_way_report }
-import ./games { json_for, plain_game, plan_for }
+import ./games { json_for, plain_game }
 import ./model { Game, Pile }
 
 test "a plan comes from a file or from standard input" with scenarios {
@@ -322,206 +322,4 @@ test "a called-off week with takings is refused" with scenarios {
 test "played weeks with no opening jackpot are refused" with scenarios {
   source = json_for(thirteen_cards, none, [`{ "takings": 210 }`])
   expect_refusal(source, "opening_jackpot: is needed once weeks have been played")
-}
-
-test "the example's suggestion is rounded, and the rest of the report is for it" with scenarios {
-  source = example.replace(`"opening_jackpot": 500`, `"round_suggestion_to": 50`)
-  expect_report(source, """
-    THE SEASON
-    A deck of 54, with 1 jackpot card and 9 consolation cards.
-    The first draw is on 2027-02-05.
-    On 2027-05-21 (week 16), drawing continues until someone wins.
-
-    SUGGESTED OPENING JACKPOT: $300.00
-    The largest affordable is $325.00, and you asked for a multiple of $50.00.
-    Your limit on the chance of an overall loss is 5%.
-    With this jackpot, the chance is 4.29% (exactly 54277/1265004).
-    At worst you lose $475.00, if the season ends in week 3.
-    Every smaller opening jackpot is within the limit too.
-
-    PROCEEDS, WITH AN OPENING JACKPOT OF $300.00
-                              Proceeds  Less the seed
-    Lowest possible           -$175.00       -$475.00
-    9 seasons in 10 reach    $1,327.50      $1,027.50
-    Half of seasons reach    $9,572.50      $9,272.50
-    1 season in 10 reaches  $10,122.50      $9,822.50
-    Highest possible        $10,422.50     $10,122.50
-    Average                  $7,882.27      $7,582.27
-
-    The chance of an overall loss is 4.29% (exactly 54277/1265004).
-    That is within your limit of 5%.
-
-    WHERE THE MONEY GOES
-                                 Worst course  Best course
-    Ends in week                            3           16
-    In:  takings                    $1,800.00   $24,700.00
-         seed money                   $300.00      $300.00
-    Out: jackpot                    $1,020.00   $10,180.00
-         raffle winners' prizes       $180.00    $2,470.00
-         consolation prizes           $500.00        $0.00
-         expenses                     $575.00    $1,927.50
-         proceeds                    -$175.00   $10,422.50
-
-    WHEN THE JACKPOT IS WON
-    Week        Date  Chance  Exactly     Jackpot  Proceeds from          to
-    1     2027-02-05   1.85%     1/54     $540.00       -$125.00    -$125.00
-    2     2027-02-12   1.85%     1/54     $780.00       -$150.00     $100.00
-    3     2027-02-19   1.85%     1/54   $1,020.00       -$175.00     $325.00
-    4     2027-02-26   1.85%     1/54   $1,380.00         $92.50     $692.50
-    5     2027-03-05   1.85%     1/54   $1,740.00        $360.00   $1,060.00
-    6     2027-03-12   1.85%     1/54   $2,100.00        $627.50   $1,427.50
-    7     2027-03-19   1.85%     1/54   $2,460.00        $945.00   $1,795.00
-    8     2027-03-26   1.85%     1/54   $2,820.00      $1,262.50   $2,162.50
-    9     2027-04-02   1.85%     1/54   $3,460.00      $1,912.50   $2,862.50
-    10    2027-04-09   1.85%     1/54   $4,100.00      $2,562.50   $3,562.50
-    11    2027-04-16   1.85%     1/54   $4,740.00      $3,262.50   $4,262.50
-    12    2027-04-23   1.85%     1/54   $5,380.00      $3,962.50   $4,962.50
-    13    2027-04-30   1.85%     1/54   $6,580.00      $5,327.50   $6,327.50
-    14    2027-05-07   1.85%     1/54   $7,780.00      $6,692.50   $7,692.50
-    15    2027-05-14   1.85%     1/54   $8,980.00      $8,057.50   $9,057.50
-    16    2027-05-21  72.22%    13/18  $10,180.00      $9,422.50  $10,422.50
-
-    """)
-}
-
-// Its largest affordable jackpot is $92.50.
-const four_cards = Game {
-  ..plain_game,
-  blanks: 2,
-  consolation: [Pile { cards: 1, prize: 50_00 }],
-  fee: 25_000,
-  tiers: [(0, 150_00)],
-  limit: 250_000,
-}
-
-test "a jackpot that the plan gives isn't rounded" with scenarios {
-  expect_report(json_for(Game { ..four_cards, limit: 500_000, round_to: 12_50 }, 133_33), """
-    THE SEASON
-    A deck of 4, with 1 jackpot card and 1 consolation card.
-    The first draw is on 2027-03-05.
-    On 2027-03-26 (week 4), drawing continues until someone wins.
-
-    SUGGESTED OPENING JACKPOT: $162.50
-    The largest affordable is $163.75, and you asked for a multiple of $12.50.
-    Your limit on the chance of an overall loss is 50%.
-    With this jackpot, the chance is 50.00% (exactly 1/2).
-    At worst you lose $91.25, if the season ends in week 1.
-    Every smaller opening jackpot is within the limit too.
-
-    PROCEEDS, WITH AN OPENING JACKPOT OF $133.33
-                            Proceeds  Less the seed
-    Lowest possible           $71.25        -$62.08
-    9 seasons in 10 reach     $71.25        -$62.08
-    Half of seasons reach    $163.75         $30.42
-    1 season in 10 reaches   $235.00        $101.67
-    Highest possible         $235.00        $101.67
-    Average                  $153.12         $19.79
-
-    The chance of an overall loss is 33.33% (exactly 1/3).
-    That is within your limit of 50%.
-
-    WHERE THE MONEY GOES
-                                 Worst course  Best course
-    Ends in week                            1            4
-    In:  takings                      $150.00      $600.00
-         seed money                   $133.33      $133.33
-    Out: jackpot                      $208.33      $433.33
-         raffle winners' prizes         $0.00        $0.00
-         consolation prizes             $0.00       $50.00
-         expenses                       $3.75       $15.00
-         proceeds                      $71.25      $235.00
-
-    WHEN THE JACKPOT IS WON
-    Week        Date  Chance  Exactly  Jackpot  Proceeds from       to
-    1     2027-03-05  25.00%      1/4  $208.33         $71.25   $71.25
-    2     2027-03-12  25.00%      1/4  $283.33         $92.50  $142.50
-    3     2027-03-19  25.00%      1/4  $358.33        $163.75  $213.75
-    4     2027-03-26  25.00%      1/4  $433.33        $235.00  $235.00
-
-    """)
-}
-
-test "the chance and the worst loss are the rounded jackpot's" with scenarios {
-  expect_report(json_for(Game { ..four_cards, round_to: 50_00 }), """
-    THE SEASON
-    A deck of 4, with 1 jackpot card and 1 consolation card.
-    The first draw is on 2027-03-05.
-    On 2027-03-26 (week 4), drawing continues until someone wins.
-
-    SUGGESTED OPENING JACKPOT: $50.00
-    The largest affordable is $92.50, and you asked for a multiple of $50.00.
-    Your limit on the chance of an overall loss is 25%.
-    With this jackpot, the chance is 0% (exactly 0).
-    At worst you lose nothing.
-    Every smaller opening jackpot is within the limit too.
-
-    PROCEEDS, WITH AN OPENING JACKPOT OF $50.00
-                            Proceeds  Less the seed
-    Lowest possible           $71.25         $21.25
-    9 seasons in 10 reach     $71.25         $21.25
-    Half of seasons reach    $163.75        $113.75
-    1 season in 10 reaches   $235.00        $185.00
-    Highest possible         $235.00        $185.00
-    Average                  $153.12        $103.12
-
-    The chance of an overall loss is 0% (exactly 0).
-    That is within your limit of 25%.
-
-    WHERE THE MONEY GOES
-                                 Worst course  Best course
-    Ends in week                            1            4
-    In:  takings                      $150.00      $600.00
-         seed money                    $50.00       $50.00
-    Out: jackpot                      $125.00      $350.00
-         raffle winners' prizes         $0.00        $0.00
-         consolation prizes             $0.00       $50.00
-         expenses                       $3.75       $15.00
-         proceeds                      $71.25      $235.00
-
-    WHEN THE JACKPOT IS WON
-    Week        Date  Chance  Exactly  Jackpot  Proceeds from       to
-    1     2027-03-05  25.00%      1/4  $125.00         $71.25   $71.25
-    2     2027-03-12  25.00%      1/4  $200.00         $92.50  $142.50
-    3     2027-03-19  25.00%      1/4  $275.00        $163.75  $213.75
-    4     2027-03-26  25.00%      1/4  $350.00        $235.00  $235.00
-
-    """)
-}
-
-test "a suggestion that's round, $0.00 or NONE is reported as without rounding" with scenarios {
-  (game, round_to, largest) = each(
-    (Game { ..four_cards, tiers: [(0, 200_00)] }, 20_00, "$140.00"),
-    (Game { ..four_cards, tiers: [(0, 0)], limit: 750_000 }, 100_00, "$0.00"),
-    (Game { ..four_cards, setup: 100_00, limit: 100_000 }, 25_00, "NONE"),
-  )
-  unrounded = report.write(plan_for(game))
-  expect unrounded.lines()[5] == "LARGEST AFFORDABLE OPENING JACKPOT: {largest}"
-  expect_report(json_for(Game { ..game, round_to }), unrounded)
-}
-
-test "a season that's under way is reported as without rounding" with scenarios {
-  entries = [`{ "takings": 162.4, "prize": 50 }`]
-  unrounded = report.write(plan_for(four_cards, 92_25, entries))
-  expect unrounded.lines()[5] == "THE SEASON SO FAR"
-  expect_report(json_for(Game { ..four_cards, round_to: 50_00 }, 92_25, entries), unrounded)
-}
-
-test "a multiple that's above the largest affordable jackpot is said not to be used"
-    with scenarios {
-  unrounded = report.write(plan_for(four_cards))
-  title = "LARGEST AFFORDABLE OPENING JACKPOT: $92.50\n"
-  line = "No multiple of $100.00 above $0.00 is affordable, so this isn't rounded.\n"
-  expect unrounded.contains(title)
-  expect_report(
-    json_for(Game { ..four_cards, round_to: 100_00 }),
-    unrounded.replace(title, title + line),
-  )
-}
-
-test "rounding to 0 is refused, even once the season is under way" with scenarios {
-  game = Game { ..four_cards, round_to: 0 }
-  expect_refusal(
-    each(json_for(game), json_for(game, 50_00, [`{ "takings": 150 }`])),
-    "line 16: round_suggestion_to: must be from 0.01 to a trillion",
-  )
 }

@@ -5,7 +5,7 @@ import ./model { Game }
 const steady = Game { ..plain_game, setup: 20_00, limit: 0 }
 
 // Just $900 to $980 is affordable.
-const late_crowd = Game { ..steady, tiers: [(0, 10_00), (900_00, 2000_00)] }
+pub const late_crowd = Game { ..steady, tiers: [(0, 10_00), (900_00, 2000_00)] }
 
 test "a chance of a loss that equals the limit is allowed" {
   (limit, largest): (Int, Money) = each((0, 30), (249_999, 30), (250_000, 80), (999_999, 180))
@@ -19,23 +19,6 @@ test "a large jackpot may be affordable when a smaller one isn't" {
   expect largest_affordable(season) == 980
   expect largest_unaffordable(season, 0, 980) == 899.99
   expect largest_unaffordable(season, 900, 980) is none
-}
-
-test "the suggestion is rounded down only to a jackpot that's affordable" {
-  plan = plan_for(late_crowd)
-  (unit, seed): (RoundingUnit, Money) = each(
-    (0.01, 980),
-    (0.03, 979.98),
-    (50, 950),
-    (900, 900),
-    (899.99, 980),
-    (250, 980),
-    (980, 980),
-    (980.01, 980),
-    (1_000_000_000_000, 980),
-  )
-  expect suggest(Season(Plan { ..plan, round_suggestion_to: unit }))
-    == Suggestion { seed, largest: 980 }
 }
 
 test "nothing is affordable if the expenses alone make a loss too likely" {

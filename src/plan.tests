@@ -1,7 +1,7 @@
 import ./examples { example }
 
 // Why the example is refused once `original` is replaced in it.
-fn refusal(original: Str, replacement: Str) -> Text {
+pub fn refusal(original: Str, replacement: Str) -> Text {
   _ = Plan.parse(example.replace(original, replacement)) catch e { return "{e.path}: {e.reason}" }
   "accepted"
 }
@@ -93,18 +93,6 @@ test "what's left out is one jackpot card, and no other prizes or expenses" {
   expect plan.expenses == Expenses { setup: 0, weekly: 0 }
   expect plan.opening_jackpot is none and plan.played.is_empty()
   expect plan.round_suggestion_to is none
-}
-
-fn rounding_refusal(unit: Str) -> Text {
-  refusal(`"loss_limit_percent"`, "\"round_suggestion_to\": {unit}, \"loss_limit_percent\"")
-}
-
-test "the suggestion is rounded to whole cents, from one to a trillion dollars" {
-  expect rounding_refusal(each("0.01", "12.5", "1000000000000")) == "accepted"
-  expect rounding_refusal(each("0", "-0.01", "-50", "1000000000000.01"))
-    == "round_suggestion_to: must be from 0.01 to a trillion"
-  expect rounding_refusal(each("0.001", "12.505", "1e30", "true"))
-    .starts_with("round_suggestion_to: ")
 }
 
 fn entry_refusal(entry: Str) -> Text {
