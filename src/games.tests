@@ -21,6 +21,19 @@ pub const plain_game = Game {
   first_date: time.Date { year: 2027, month: 3, day: 5 },
 }
 
+// A game with expenses and a crowd that grows, for playing weeks in.
+pub const thirteen_cards = Game {
+  ..plain_game,
+  blanks: 10,
+  consolation: [Pile { cards: 2, prize: 20_00 }],
+  final_week: 6,
+  fee: 25_000,
+  setup: 40_00,
+  weekly: 10_00,
+  tiers: [(0, 200_00), (300_00, 400_00)],
+  limit: 100_000,
+}
+
 pub type Cents = Int where 0 <= it <= 12
 pub type Takings = Int where 0 <= it <= 40
 pub type Few = Int where 0 <= it <= 2
