@@ -101,9 +101,11 @@ pub fn Game.is_at_most(self, count: Nat, millionths: Int) -> Bool {
   count.mul(nat(million)).compare(@shuffles().mul(nat(millionths))) <= 0
 }
 
-pub fn Game.is_affordable(self, seed: Int) -> Bool {
-  @is_at_most(how_often(@courses(seed), course => course.is_loss()), @limit)
+pub fn Game.is_within_limit(self, courses: Courses) -> Bool {
+  @is_at_most(how_often(courses, course => course.is_loss()), @limit)
 }
+
+pub fn Game.is_affordable(self, seed: Int) -> Bool { @is_within_limit(@courses(seed)) }
 
 // Whether each seed is affordable, up to the most that a season could take.
 pub fn Game.try_every_seed(self) -> List<Bool> {

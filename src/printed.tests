@@ -1,17 +1,28 @@
-// Reads a printed report back, as a treasurer would, and checks its figures against the model.
+// Checks a printed report's figures against the model, as a treasurer would read them.
 import big { Nat }
 import ./games { percentage }
 import ./model { Course, Courses, Game, how_often, nat }
+import ./reading {
+  Advice, NoAdvice, Warning, WorstLoss, after, after_text, blanks_in, cents, hundredths,
+  read_advice, read_no_advice, week_number,
+}
 
 // `opening_jackpot` is the one that the plan gave, if any.
 pub fn expect_true_report(report: Str, game: Game, opening_jackpot: Int?) {
   paragraphs = report.split_text("\n\n").list()
   expect paragraphs.size == if game.played.is_empty() { 6 } else { 7 }
   expect_heading(paragraphs[0], game)
-  suggested = if game.played.is_empty() { expect_suggestion(paragraphs[1], game) } else { none }
 
-  seed = if opening_jackpot is some(chosen) { chosen } else { suggested else 0 }
-  if not game.played.is_empty() { expect_so_far(paragraphs[1], paragraphs[2], game, seed) }
+  var seed = opening_jackpot else 0
+  if not game.played.is_empty() {
+    expect_so_far(paragraphs[1], paragraphs[2], game, seed)
+  } else if read_no_advice(paragraphs[1]) is some(no_advice) {
+    expect_no_suggestion(no_advice, game)
+  } else {
+    advice = read_advice(paragraphs[1])
+    expect_suggestion(advice, game)
+    seed = opening_jackpot else advice.seed
+  }
 
   [proceeds, loss, books, weeks] = paragraphs.last_items(4) else never
   courses = game.courses(seed)
@@ -19,6 +30,27 @@ pub fn expect_true_report(report: Str, game: Game, opening_jackpot: Int?) {
   expect_loss(loss, game, courses)
   expect_books(books, courses, seed)
   expect_weeks(weeks, game, courses, seed)
+}
+
+// Checks the suggestion and its warnings against the model's verdict on every seed.
+pub fn expect_true_advice(report: Str, affordable: [Bool], unit: Int) {
+  advice = read_advice(report.split_text("\n\n").list()[1])
+  largest = affordable.find_last_where(is_safe => is_safe) else panic("a seed is affordable")
+  multiples = List.filled_by(largest / unit, at => (at + 1) * unit)
+  multiple = multiples.filter(each => affordable[each]).max()
+  expect advice.seed == (multiple else largest)
+  expect (advice.no_multiple_of is not none) == (multiple is none and largest > 0)
+  expect report.contains("Take care") == affordable[..largest].has(false)
+  expect_whole_range(advice.smaller, affordable, 0, advice.seed)
+  expect_whole_range(advice.larger, affordable, advice.seed, largest)
+}
+
+// There's a warning just if one of these seeds is risky, and it gives all the safe ones above that.
+fn expect_whole_range(warning: Warning?, affordable: [Bool], bottom: Int, top: Int) {
+  expect (warning is not none) == affordable[bottom..top].has(false)
+  safe = warning else return
+  expect safe.bottom == safe.risky + 1 and safe.top == top
+  expect not affordable[safe.risky] and not affordable[safe.bottom..top + 1].has(false)
 }
 
 fn expect_heading(text: Str, game: Game) {
@@ -61,152 +93,106 @@ fn expect_so_far(weeks: Str, summary: Str, game: Game, seed: Int) {
   expect summary.ends_with("The next draw is on {game.date_of(next)} (week {next}).")
 }
 
-// Returns the suggested jackpot. Seeds that the report doesn't name are left to the proof.
-fn expect_suggestion(text: Str, game: Game) -> Int? {
-  expect text.contains(" {percentage(game.limit)}%.\n")
-  figure = after(text, "OPENING JACKPOT:")[0]
-  if figure == "NONE" {
-    expect not expect_risk(after(text, "Starting from $0.00, it is"), game, game.courses(0))
-    expect not text.contains("At worst")
-    return none
-  }
+fn expect_no_suggestion(no_advice: NoAdvice, game: Game) {
+  courses = game.courses(0)
+  expect no_advice.limit == percentage(game.limit)
+  expect_risk(no_advice.chance, game, courses)
+  expect not game.is_within_limit(courses)
+}
 
-  seed = cents(figure)
-  is_rounded = text.starts_with("SUGGESTED OPENING JACKPOT: ")
-  largest = if is_rounded { expect_rounding(text.lines()[1], game) } else { seed }
+// Seeds that the report doesn't name are left to the proof, and to `expect_true_advice`.
+fn expect_suggestion(advice: Advice, game: Game) {
+  Advice { seed, largest, .. } = advice
   expect game.is_affordable(largest) and not game.is_affordable(largest + 1)
-  expect seed == game.suggestion(largest) and is_rounded == (seed < largest)
-  expect is_rounded or text.starts_with("LARGEST AFFORDABLE OPENING JACKPOT: ")
+  expect seed == game.suggestion(largest)
 
   is_dropped = game.round_to is some(unit) and seed % unit != 0
-  expect text.contains("No multiple") == is_dropped
-  if is_dropped { expect_no_multiple(text.lines()[1], game) }
+  expect advice.rounded_to == if seed < largest { game.round_to } else { none }
+  expect advice.no_multiple_of == if is_dropped { game.round_to } else { none }
 
   courses = game.courses(seed)
-  expect expect_risk(after(text, "With this jackpot, the chance is"), game, courses)
-  expect_worst_loss(text.lines()[if is_rounded or is_dropped { 4 } else { 3 }], courses)
-  (smaller, larger) = text.cut_text("\nTake care: a jackpot between")
-  if smaller.contains("Take care") {
-    _ = expect_safe_range(smaller, game, seed)
+  expect advice.limit == percentage(game.limit)
+  expect_risk(advice.chance, game, courses)
+  expect game.is_within_limit(courses)
+  expect_worst_loss(advice.worst_loss, courses)
+
+  if advice.smaller is some(warning) {
+    expect_safe_range(warning, game, seed)
   } else {
     expect game.is_affordable(0)
-    expect smaller.ends_with(
-      if seed == 0 { "has to start empty." } else { "within the limit too." }
-    )
   }
 
-  if larger is some(lines) { expect expect_safe_range(lines, game, largest) > seed }
-  seed
-}
-
-// Returns the risky jackpot that's just below the range.
-fn expect_safe_range(text: Str, game: Game, top: Int) -> Int {
-  safe = after(text, "Anything from")
-  risky = after(text, "but at")
-  expect cents(risky[0]) + 1 == cents(safe[0]) <= cents(safe[2]) == top
-  expect game.is_affordable(cents(safe[0]))
-  expect not expect_risk(risky[4..], game, game.courses(cents(risky[0])))
-  cents(risky[0])
-}
-
-// `affordable` has the model's verdict on each seed.
-pub fn expect_true_advice(report: Str, affordable: [Bool], unit: Int) {
-  largest = affordable.find_last_where(is_safe => is_safe) else panic("a seed is affordable")
-  seed = cents(after(report, "OPENING JACKPOT:")[0])
-  multiples = List.filled_by(largest / unit, at => (at + 1) * unit)
-  multiple = multiples.filter(each => affordable[each]).max()
-  expect seed == (multiple else largest)
-  expect report.contains("No multiple") == (multiple is none and largest > 0)
-  expect report.contains("Take care") == affordable[..largest].has(false)
-
-  // Each warning gives the whole of the safe range that reaches up to its jackpot.
-  for (warning, floor, ceiling) in [
-    ("Take care: a smaller jackpot", 0, seed),
-    ("Take care: a jackpot between", seed, largest),
-  ] {
-    expect report.contains(warning) == affordable[floor..ceiling].has(false)
-    if report.cut_text(warning).1 is some(lines) {
-      safe = after(lines, "Anything from")
-      risky = cents(after(lines, "but at")[0])
-      expect cents(safe[0]) == risky + 1 and cents(safe[2]) == ceiling
-      expect not affordable[risky] and not affordable[risky + 1..ceiling + 1].has(false)
-    }
+  if advice.larger is some(warning) {
+    expect warning.risky > seed
+    expect_safe_range(warning, game, largest)
   }
 }
 
-// Returns the largest affordable jackpot.
-fn expect_rounding(line: Str, game: Game) -> Int {
-  largest = after(line, "affordable is")[0].trim_suffix(",")
-  unit = after(line, "multiple of")[0].trim_suffix(".")
-  expect line == "The largest affordable is {largest}, and you asked for a multiple of {unit}."
-  expect cents(unit) == game.round_to
-  cents(largest)
+fn expect_safe_range(warning: Warning, game: Game, top: Int) {
+  expect warning.risky + 1 == warning.bottom <= warning.top == top
+  expect game.is_affordable(warning.bottom)
+
+  courses = game.courses(warning.risky)
+  expect_risk(warning.chance, game, courses)
+  expect not game.is_within_limit(courses)
 }
 
-fn expect_no_multiple(line: Str, game: Game) {
-  unit = after(line, "multiple of")[0]
-  expect line == "No multiple of {unit} above $0.00 is affordable, so this isn't rounded."
-  expect cents(unit) == game.round_to
-}
-
-fn expect_worst_loss(line: Str, courses: Courses) {
+fn expect_worst_loss(printed: WorstLoss?, courses: Courses) {
   losses = courses.keys().filter(course => course.is_loss())
-  worst = losses.min_by(course => (-course.loss(), course.week)) else {
-    expect line == "At worst you lose nothing."
-    return
-  }
-
-  amount = after(line, "you lose")[0].trim_suffix(",")
-  expect cents(amount) == worst.loss()
-  expect line == "At worst you lose {amount}, if the season ends in week {worst.week}."
+  worst = losses.min_by(course => (-course.loss(), course.week))
+  expect printed == worst.map(course => WorstLoss { amount: course.loss(), week: course.week })
 }
 
 fn expect_proceeds(text: Str, game: Game, courses: Courses, seed: Int) {
   expect cents(after(text, "OPENING JACKPOT OF")[0]) == seed
 
+  for row in text.lines()[2..] {
+    amounts = row.words().list().last_items(2)
+    expect cents(amounts[1]) == cents(amounts[0]) - seed
+  }
+
   all = courses.keys().map(course => course.proceeds(seed))
-  expect proceeds_at(text, "Lowest possible", seed) == all.min()
-  expect proceeds_at(text, "Highest possible", seed) == all.max()
-  expect game.is_average(courses, seed, proceeds_at(text, "Average", seed))
+  expect proceeds_at(text, "Lowest possible") == all.min()
+  expect proceeds_at(text, "Highest possible") == all.max()
+  expect game.is_average(courses, seed, proceeds_at(text, "Average"))
   for (label, short) in [
     ("9 seasons in 10 reach", 100_000),
     ("Half of seasons reach", 500_000),
     ("1 season in 10 reaches", 900_000),
   ] {
-    expect game.is_percentile(courses, seed, proceeds_at(text, label, seed), short)
+    expect game.is_percentile(courses, seed, proceeds_at(text, label), short)
   }
 }
 
-fn proceeds_at(text: Str, label: Str, seed: Int) -> Int {
-  row = after(text, label)
-  expect cents(row[1]) == cents(row[0]) - seed
-  cents(row[0])
-}
+fn proceeds_at(text: Str, label: Str) -> Int { cents(after(text, label)[0]) }
 
 fn expect_loss(text: Str, game: Game, courses: Courses) {
-  is_within = expect_risk(after(text, "overall loss is"), game, courses)
-  verdict = if is_within { "within" } else { "OVER" }
+  [chance] = blanks_in(text.lines()[0], "The chance of an overall loss is _.")
+    else panic("the paragraph begins with a chance")
+  expect_risk(chance, game, courses)
+
+  verdict = if game.is_within_limit(courses) { "within" } else { "OVER" }
   expect text.ends_with("That is {verdict} your limit of {percentage(game.limit)}%.")
 }
 
 fn expect_books(text: Str, courses: Courses, seed: Int) {
-  // If several weeks tie, the earliest is shown.
   expect text.lines()[1].trim().starts_with("Worst course")
-  expect course_in(text, 0, seed)
-    == courses.keys().min_by(course => (course.proceeds(seed), course.week))
-  expect course_in(text, 1, seed)
-    == courses.keys().min_by(course => (-course.proceeds(seed), course.week))
+
+  // If several weeks tie, the earliest is shown.
+  all = courses.keys()
+  expect_column(text, 0, seed, all.min_by(course => (course.proceeds(seed), course.week)))
+  expect_column(text, 1, seed, all.min_by(course => (-course.proceeds(seed), course.week)))
 }
 
-// Adds up one column of the books, and returns the course that it describes.
-fn course_in(text: Str, column: Int, seed: Int) -> Course {
+// One column of the books adds up, and describes this course.
+fn expect_column(text: Str, column: Int, seed: Int, expected: Course?) {
   (money_in, some(money_out)) =
     after_text(text, "In:").cut_text("Out:") else panic("the books have two sides")
   expect column_total(money_in, column) == column_total(money_out, column)
   expect cents(after(money_in, "seed money")[column]) == seed
 
   course = Course {
-    week: after(text, "Ends in week")[column].to_int() else panic("a week is a number"),
+    week: week_number(after(text, "Ends in week")[column]),
     takings: cents(after(money_in, "takings")[column]),
     jackpot: cents(after(money_out, "jackpot")[column]),
     raffle_prizes: cents(after(money_out, "raffle winners' prizes")[column]),
@@ -215,7 +201,7 @@ fn course_in(text: Str, column: Int, seed: Int) -> Course {
   }
 
   expect cents(after(money_out, "proceeds")[column]) == course.proceeds(seed)
-  course
+  expect course == expected
 }
 
 fn column_total(lines: Str, column: Int) -> Int {
@@ -239,11 +225,10 @@ fn expect_weeks(text: Str, game: Game, courses: Courses, seed: Int) {
   }
 }
 
-// Checks words such as "25.00% (exactly 1/4).", and returns whether that risk is within the limit.
-fn expect_risk(words: [Str], game: Game, courses: Courses) -> Bool {
-  losses = how_often(courses, course => course.is_loss())
-  expect_chance(words[0], words[2].trim_suffix(")."), game, losses)
-  game.is_at_most(losses, game.limit)
+// `chance` is the printed chance of a loss, such as "25.00% (exactly 1/4)".
+fn expect_risk(chance: Str, game: Game, courses: Courses) {
+  [percent, fraction] = blanks_in(chance, "_ (exactly _)") else panic("{chance} isn't a chance")
+  expect_chance(percent, fraction, game, how_often(courses, course => course.is_loss()))
 }
 
 fn expect_chance(percent: Str, fraction: Str, game: Game, count: Nat) {
@@ -268,27 +253,4 @@ fn expect_chance(percent: Str, fraction: Str, game: Game, count: Nat) {
 
 fn is_below(ways: Nat, out_of: Nat, millionths: Int) -> Bool {
   ways.mul(nat(model.million)).compare(out_of.mul(nat(millionths))) < 0
-}
-
-// The words that follow `label` on its line.
-fn after(text: Str, label: Str) -> List<Str> {
-  from text
-
-  after_text(text, label).cut('\n').0.words().list()
-}
-
-fn after_text(text: Str, label: Str) -> Str {
-  from text
-
-  text.cut_text(label).1 else panic("the report has no \"{label}\"")
-}
-
-fn cents(dollars: Str) -> Int {
-  if dollars.strip_prefix("-") is some(owed) { return -cents(owed) }
-  hundredths((dollars.strip_prefix("$") else panic("{dollars} isn't in dollars")).replace(",", ""))
-}
-
-fn hundredths(number: Str) -> Int {
-  expect number.cut('.').1?.size == 2
-  number.replace(".", "").parse_digits(10) else panic("{number} isn't a number")
 }
