@@ -133,12 +133,20 @@ fn Forecast.ending(self, week: Int) -> Ending {
   }
 }
 
+// After each week, what's left for consolation prizes if the proceeds are to reach `amount`.
+pub fn Forecast.to_spare(self, amount: Money) -> List<Money> {
+  claim result.size == @weeks.size
+  claim every week, spare in result { spare == proceeds_after(@season.plan, @seed, week) - amount }
+
+  @weeks.map(books => books.proceeds - amount)
+}
+
 // The chance that the proceeds are less than `amount`.
 pub fn Forecast.chance_below(self, amount: Money) -> Chance {
   claim result.ways.value() == shuffles_below(@season.plan, @seed, amount)
   claim result.out_of.value() == factorial(cards_left(@season.plan).size())
 
-  to_spare = @weeks.map(books => books.proceeds - amount)
+  to_spare = @to_spare(amount)
   proof spare_bounds_risk(@season.plan, @seed, amount, to_spare)
   @season.chance_of_overpaying(to_spare)
 }

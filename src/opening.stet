@@ -3,12 +3,14 @@
 // A larger seed costs more but may draw a larger crowd, so the chance of a loss can fall as well as
 // rise with it, and one binary search could miss the answer. But seeds come in *stretches* that
 // draw the same crowd in every week. Within one, the proceeds are the same and only the amount to
-// repay grows. So the searches walk down from stretch to stretch, and bisect only inside one.
+// repay grows. So a search walks down from stretch to stretch, and bisects only inside one.
 //
 // A long table of takings makes thousands of stretches. Their books are quick to work out, but a
 // chance is slow to count. So one count settles a whole *run* of stretches, by taking the best or
 // the worst of their books in each week. The next run is twice as long if that worked, and half as
 // long if it didn't. A run of one stretch is exact.
+//
+// A range of seeds is always from `bottom` to `top`, and includes both.
 import ./books { jackpot_after, proceeds_after, tier_at, tier_for }
 import ./forecast {
   Forecast, Season, falling_short, last_week, more_fall_short, seldom_below, shuffles_below,
@@ -31,9 +33,9 @@ pub spec fn can_repay(plan: Plan, seed: Money, amount: Money) -> Bool {
   seldom_below(plan, seed, amount, plan.loss_limit_percent)
 }
 
-pub spec fn are_affordable(plan: Plan, least: Money, most: Money) -> Bool {
+pub spec fn are_affordable(plan: Plan, bottom: Money, top: Money) -> Bool {
   every seed: Money {
-    if least <= seed <= most { is_affordable(plan, seed) }
+    if bottom <= seed <= top { is_affordable(plan, seed) }
   }
 }
 
@@ -95,14 +97,25 @@ pub fn suggest(season: Season) -> Suggestion? {
     no_multiple_above(season.plan, unit, suggested.seed)
   }
 
+  largest = try largest_affordable(season)
+  Suggestion { seed: round_for_poster(season, largest), largest }
+}
+
+fn largest_affordable(season: Season) -> Money? {
+  require season.plan.played.is_empty()
+  claim if result is some(largest) {
+    is_largest_affordable(season.plan, largest)
+  } else {
+    none_is_affordable(season.plan)
+  }
+
   prove every seed: Money {
     if seed > most_takings { not is_affordable(season.plan, seed) }
   } by {
     certain_loss(season.plan, seed)
   }
 
-  largest = try largest_affordable(season)
-  Suggestion { seed: round_for_poster(season, largest), largest }
+  largest_affordable_multiple(season, most_takings, cent)
 }
 
 fn round_for_poster(season: Season, largest: Money) -> Money {
@@ -113,58 +126,39 @@ fn round_for_poster(season: Season, largest: Money) -> Money {
   unit = season.plan.round_suggestion_to else return largest
   nearest = round_down(largest, unit)
 
-  // A smaller seed may draw a smaller crowd, so the nearest multiple can be over the limit.
-  rounded = if repays(season.forecast(nearest), nearest) {
+  // The nearest multiple is usually affordable. One count shows that, where the search would take
+  // dozens to bisect its stretch. But it may draw a smaller crowd, and so be over the limit.
+  to_spare = season.forecast(nearest).to_spare(nearest)
+  proof spare_bounds_risk(season.plan, nearest, nearest, to_spare)
+  rounded = if is_within_limit(season, to_spare) {
     nearest
   } else {
-    largest_affordable(season, nearest, unit) else return largest
+    largest_affordable_multiple(season, nearest, unit) else return largest
   }
 
   if rounded > 0 { rounded } else { largest }
 }
 
-// The largest affordable multiple of `unit`, up to `ceiling`, which is one of them.
-fn largest_affordable(
-  season: Season,
-  ceiling: Money = most_takings,
-  unit: RoundingUnit = cent,
-) -> Money? {
+// The largest affordable multiple of `unit`, up to `top`, which is one of them.
+fn largest_affordable_multiple(season: Season, top: Money, unit: RoundingUnit) -> Money? {
   require season.plan.played.is_empty()
-  proved require is_multiple(ceiling, unit)
+  proved require is_multiple(top, unit)
   claim if result is some(largest) {
     largest >= 0 and is_multiple(largest, unit) and is_affordable(season.plan, largest)
   }
 
   claim every seed: Money {
-    if 0 <= seed <= ceiling and is_multiple(seed, unit) and is_affordable(season.plan, seed) {
+    if 0 <= seed <= top and is_multiple(seed, unit) and is_affordable(season.plan, seed) {
       result is some(largest) and seed <= largest
     }
   }
 
-  var top = ceiling, stretches = 1
-  while top >= 0 {
-    // Every multiple above this run has been ruled out.
-    invariant every seed: Money {
-      if top < seed <= ceiling and is_multiple(seed, unit) { not is_affordable(season.plan, seed) }
-    }
-
-    run = Run(season, top, unit, stretches)
-    proof run_bounds_risk(season.plan, run, top, unit)
-    if not is_enough(season, run.most) {
-      top = run.bottom - unit
-      stretches = 2 * run.stretches
-    } else if run.stretches > 1 {
-      stretches = run.stretches / 2
-    } else {
-      limit = season.plan.loss_limit_percent
-      largest = season.forecast(top).percentile_between(run.bottom, top, limit)
-      proof affordable_up_to(season.plan, run.bottom, top, largest)
-      proof unaffordable_from(season.plan, run.bottom, top, largest + cent)
-      return round_down(largest, unit)
-    }
-  }
-
-  none
+  stretch = try highest_stretch(season, :affordable, 0, top, unit)
+  limit = season.plan.loss_limit_percent
+  largest = season.forecast(stretch.top).percentile_between(stretch.bottom, stretch.top, limit)
+  proof affordable_up_to(season.plan, stretch.bottom, stretch.top, largest)
+  proof unaffordable_from(season.plan, stretch.bottom, stretch.top, largest + cent)
+  round_down(largest, unit)
 }
 
 fn round_down(amount: Money, unit: RoundingUnit) -> Money {
@@ -174,55 +168,107 @@ fn round_down(amount: Money, unit: RoundingUnit) -> Money {
   amount - Money.units(amount.units % unit.units)
 }
 
-// The largest seed from `floor` to `ceiling` that's too risky. A treasurer would otherwise assume
-// that anything less than an affordable seed is affordable too.
-pub fn largest_unaffordable(season: Season, floor: Money, ceiling: Money) -> Money? {
-  require season.plan.played.is_empty(), floor >= 0
+// The largest seed from `bottom` to `top` that's too risky. A treasurer would otherwise assume that
+// anything less than an affordable seed is affordable too.
+pub fn largest_unaffordable(season: Season, bottom: Money, top: Money) -> Money? {
+  require season.plan.played.is_empty(), bottom >= 0
   claim if result is some(largest) {
-    floor <= largest <= ceiling
+    bottom <= largest <= top
       and not is_affordable(season.plan, largest)
-      and are_affordable(season.plan, largest + cent, ceiling)
+      and are_affordable(season.plan, largest + cent, top)
   } else {
-    are_affordable(season.plan, floor, ceiling)
+    are_affordable(season.plan, bottom, top)
   }
 
-  var top = ceiling, stretches = 1
-  while top >= floor {
-    run = Run(season, top, cent, stretches)
-    proof run_bounds_risk(season.plan, run, top, cent)
-    if is_enough(season, run.least) {
-      top = run.bottom - cent
+  highest_stretch(season, :unaffordable, bottom, top, cent)?.top
+}
+
+type Wanted = affordable | unaffordable
+
+// The highest stretch that has a wanted seed, among the multiples of `unit` from `bottom` to `top`.
+// It's cut off at `top`, but may reach below `bottom`.
+fn highest_stretch(
+  season: Season,
+  wanted: Wanted,
+  bottom: Money,
+  top: Money,
+  unit: RoundingUnit,
+) -> Run? {
+  require season.plan.played.is_empty(), bottom >= 0
+  proved require is_multiple(top, unit)
+  claim if result is some(run) {
+    bottom <= run.top <= top
+      and is_multiple(run.bottom, unit)
+      and is_wanted_stretch(season.plan, wanted, run)
+  }
+
+  claim every seed: Money {
+    if bottom <= seed <= top and is_multiple(seed, unit) and is_wanted(season.plan, wanted, seed) {
+      result is some(run) and seed <= run.top
+    }
+  }
+
+  var next_top = top, stretches = 1
+  while next_top >= bottom {
+    // Every multiple above the next run has been ruled out.
+    invariant every seed: Money {
+      if next_top < seed <= top and is_multiple(seed, unit) {
+        not is_wanted(season.plan, wanted, seed)
+      }
+    }
+
+    run = Run(season, next_top, unit, stretches)
+    proof run_bounds_risk(season.plan, run, unit)
+    may_have_one = match wanted {
+      :affordable => is_within_limit(season, run.most_to_spare)
+      :unaffordable => not is_within_limit(season, run.least_to_spare)
+    }
+
+    if not may_have_one {
+      next_top = run.bottom - unit
       stretches = 2 * run.stretches
     } else if run.stretches > 1 {
       stretches = run.stretches / 2
     } else {
-      return top
+      return run
     }
   }
 
   none
 }
 
-// The multiples of a unit in some neighboring stretches, from `bottom` up. After each week, any of
-// them has from `least` to `most` to spare for consolation prizes, once it's been repaid.
-data Run { bottom: Money, stretches: Int, least: List<Money>, most: List<Money> }
+// The multiples of a unit in some neighboring stretches. The lists bound what any of those seeds
+// has to spare for consolation prizes after each week, once it's been repaid.
+data Run {
+  bottom: Money,
+  top: Money,
+  stretches: Int,
+  least_to_spare: List<Money>,
+  most_to_spare: List<Money>,
+}
 
 // Goes down from `top`, through this many stretches if there are that many.
 fn Run.new(season: Season, top: Money, unit: RoundingUnit, stretches: Int) -> Run {
   require top >= 0, season.plan.played.is_empty()
   proved require is_multiple(top, unit)
-  claim is_run(season.plan, result, top, unit)
+  claim result.top == top and is_run(season.plan, result, unit)
 
   var run = Run.of_stretch(season, top, unit)
   while run.stretches < stretches and run.bottom >= unit {
-    invariant is_run(season.plan, run, top, unit)
+    invariant run.top == top and is_run(season.plan, run, unit)
 
     below = Run.of_stretch(season, run.bottom - unit, unit)
+    weeks = run.least_to_spare.size
     run = Run {
       bottom: below.bottom,
+      top,
       stretches: run.stretches + 1,
-      least: List.filled_by(run.least.size, week => min(run.least[week], below.least[week])),
-      most: List.filled_by(run.most.size, week => max(run.most[week], below.most[week])),
+      least_to_spare: List.filled_by(weeks, week => {
+        min(run.least_to_spare[week], below.least_to_spare[week])
+      }),
+      most_to_spare: List.filled_by(weeks, week => {
+        max(run.most_to_spare[week], below.most_to_spare[week])
+      }),
     }
   }
 
@@ -232,31 +278,26 @@ fn Run.new(season: Season, top: Money, unit: RoundingUnit, stretches: Int) -> Ru
 fn Run.of_stretch(season: Season, top: Money, unit: RoundingUnit) -> Run {
   require top >= 0, season.plan.played.is_empty()
   proved require is_multiple(top, unit)
-  claim is_run(season.plan, result, top, unit)
+  claim result.top == top and is_run(season.plan, result, unit)
 
   forecast = season.forecast(top)
   bottom = top - round_down(top - stretch_start(forecast), unit)
   proof same_proceeds_throughout(season.plan, bottom, top)
   Run {
     bottom,
+    top,
     stretches: 1,
-    least: forecast.weeks.map(books => books.proceeds - top),
-    most: forecast.weeks.map(books => books.proceeds - bottom),
+    least_to_spare: forecast.to_spare(top),
+    most_to_spare: forecast.to_spare(bottom),
   }
 }
 
-// Whether a loss is within the limit, for a season that has this much to spare after each week.
-fn is_enough(season: Season, to_spare: [Money]) -> Bool {
+// Whether the chance of a loss is within the limit, with this much to spare after each week.
+fn is_within_limit(season: Season, to_spare: [Money]) -> Bool {
   require to_spare.size == season.plan.latest_week() + 1
   claim result == seldom_overpays(season.plan, to_spare)
 
   season.chance_of_overpaying(to_spare).is_within(season.plan.loss_limit_percent)
-}
-
-fn repays(forecast: Forecast, amount: Money) -> Bool {
-  claim result == can_repay(forecast.season.plan, forecast.seed, amount)
-
-  forecast.chance_below(amount).is_within(forecast.season.plan.loss_limit_percent)
 }
 
 // The smallest seed that draws the same crowds as the forecast's.

@@ -139,10 +139,10 @@ fn suggestion(season: Season, suggested: Suggestion?) -> Text {
 
   // It ends with the lines on smaller jackpots, and then any on those up to the largest affordable.
   claim if suggested is some(Suggestion { seed, largest }) {
-    any smaller_seeds(_, ceiling) returned smaller {
-      any larger_seeds(_, floor, top) returned larger {
-        ceiling == seed
-          and floor == seed
+    any smaller_seeds(_, smaller_top) returned smaller {
+      any larger_seeds(_, bottom, top) returned larger {
+        smaller_top == seed
+          and bottom == seed
           and top == largest
           and result.ends_with("\n{smaller}\n{larger}")
       }

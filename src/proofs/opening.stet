@@ -13,28 +13,46 @@ spec fn is_stretch(plan: Plan, bottom: Money, top: Money) -> Bool {
     and every week in 0..plan.latest_week() { top - bottom <= slack_after(plan, top, week) }
 }
 
-spec fn is_run(plan: Plan, run: Run, top: Money, unit: Money) -> Bool {
-  0 <= run.bottom <= top
+spec fn is_run(plan: Plan, run: Run, unit: Money) -> Bool {
+  0 <= run.bottom <= run.top
     and is_multiple(run.bottom, unit)
     and run.stretches >= 1
-    and run.least.size == run.most.size == plan.latest_week() + 1
+    and run.least_to_spare.size == run.most_to_spare.size == plan.latest_week() + 1
     and every seed: Money {
-      if run.bottom <= seed <= top and is_multiple(seed, unit) { has_in_bounds(plan, run, seed) }
+      if run.bottom <= seed <= run.top and is_multiple(seed, unit) {
+        has_in_bounds(plan, run, seed)
+      }
     }
-    and (run.stretches > 1 or is_one_stretch(plan, run, top))
+    and (run.stretches > 1 or is_one_stretch(plan, run))
 }
 
 spec fn has_in_bounds(plan: Plan, run: Run, seed: Money) -> Bool {
-  every week in 0..min(run.least.size, run.most.size) {
-    run.least[week] <= proceeds_after(plan, seed, week) - seed <= run.most[week]
+  every week in 0..min(run.least_to_spare.size, run.most_to_spare.size) {
+    run.least_to_spare[week] <= proceeds_after(plan, seed, week) - seed <= run.most_to_spare[week]
   }
 }
 
 // A single stretch's bounds are exact.
-spec fn is_one_stretch(plan: Plan, run: Run, top: Money) -> Bool {
-  is_stretch(plan, run.bottom, top)
-    and every week, spare in run.least { spare == proceeds_after(plan, top, week) - top }
-    and every week, spare in run.most { spare == proceeds_after(plan, top, week) - run.bottom }
+spec fn is_one_stretch(plan: Plan, run: Run) -> Bool {
+  is_stretch(plan, run.bottom, run.top)
+    and every week, spare in run.least_to_spare {
+      spare == proceeds_after(plan, run.top, week) - run.top
+    }
+    and every week, spare in run.most_to_spare {
+      spare == proceeds_after(plan, run.top, week) - run.bottom
+    }
+}
+
+spec fn is_wanted(plan: Plan, wanted: Wanted, seed: Money) -> Bool {
+  is_affordable(plan, seed) == (wanted == :affordable)
+}
+
+// A stretch's bottom is its safest seed, and its top the riskiest.
+spec fn is_wanted_stretch(plan: Plan, wanted: Wanted, run: Run) -> Bool {
+  is_stretch(plan, run.bottom, run.top) and match wanted {
+    :affordable => can_repay(plan, run.top, run.bottom)
+    :unaffordable => not is_affordable(plan, run.top)
+  }
 }
 
 spec fn seldom_overpays(plan: Plan, to_spare: [Money]) -> Bool {
@@ -42,25 +60,25 @@ spec fn seldom_overpays(plan: Plan, to_spare: [Money]) -> Bool {
     <= factorial(cards_left(plan).size()) * plan.loss_limit_percent.units
 }
 
-proof fn run_bounds_risk(plan: Plan, run: Run, top: Money, unit: Money) {
-  require is_run(plan, run, top, unit), plan.latest_week() == last_week(plan)
+proof fn run_bounds_risk(plan: Plan, run: Run, unit: Money) {
+  require is_run(plan, run, unit), plan.latest_week() == last_week(plan)
   claim every seed: Money {
-    if run.bottom <= seed <= top and is_multiple(seed, unit) {
-      (is_affordable(plan, seed) or not seldom_overpays(plan, run.least))
-        and (seldom_overpays(plan, run.most) or not is_affordable(plan, seed))
+    if run.bottom <= seed <= run.top and is_multiple(seed, unit) {
+      (is_affordable(plan, seed) or not seldom_overpays(plan, run.least_to_spare))
+        and (seldom_overpays(plan, run.most_to_spare) or not is_affordable(plan, seed))
     }
   } by {
-    spare_bounds_risk(plan, seed, seed, run.least)
-    spare_bounds_risk(plan, seed, seed, run.most)
+    spare_bounds_risk(plan, seed, seed, run.least_to_spare)
+    spare_bounds_risk(plan, seed, seed, run.most_to_spare)
   }
 
   claim if run.stretches == 1 {
-    seldom_overpays(plan, run.least) == is_affordable(plan, top)
-      and seldom_overpays(plan, run.most) == can_repay(plan, top, run.bottom)
+    seldom_overpays(plan, run.least_to_spare) == is_affordable(plan, run.top)
+      and seldom_overpays(plan, run.most_to_spare) == can_repay(plan, run.top, run.bottom)
   }
 
-  spare_bounds_risk(plan, top, top, run.least)
-  spare_bounds_risk(plan, top, run.bottom, run.most)
+  spare_bounds_risk(plan, run.top, run.top, run.least_to_spare)
+  spare_bounds_risk(plan, run.top, run.bottom, run.most_to_spare)
 }
 
 proof fn same_proceeds_throughout(plan: Plan, bottom: Money, top: Money) {
