@@ -71,24 +71,44 @@ pub spec fn is_suggested(plan: Plan, largest: Money, seed: Money) -> Bool {
 }
 
 // `seed` is the opening jackpot to suggest, and `largest` is the largest affordable one.
-pub data Suggestion { seed: Money, largest: Money }
+pub data Suggestion { seed: Money, largest: Money, rounding: Rounding }
 
-pub spec fn is_right_suggestion(plan: Plan, suggested: Suggestion?) -> Bool {
-  Suggestion { seed, largest } = suggested else return none_is_affordable(plan)
-  is_largest_affordable(plan, largest) and is_suggested(plan, largest, seed)
+pub type Rounding =
+  | not_needed                    // The plan asks for none, or `largest` is a multiple already.
+  | down_to(RoundingUnit)         // The seed is a multiple, and is less than `largest`.
+  | no_multiple_of(RoundingUnit)  // None above zero is affordable, so the seed is `largest`.
+
+pub spec fn is_right_rounding(plan: Plan, suggested: Suggestion) -> Bool {
+  Suggestion { seed, largest, rounding } = suggested
+  asked = plan.round_suggestion_to
+  match rounding {
+    :not_needed => seed == largest and is_multiple(seed, asked else cent)
+    :down_to(unit) => asked == unit and seed < largest
+    :no_multiple_of(unit) => asked == unit and seed == largest and not is_multiple(seed, unit)
+  }
+}
+
+pub spec fn is_right_suggestion(plan: Plan, suggested: Suggestion) -> Bool {
+  is_largest_affordable(plan, suggested.largest)
+    and is_suggested(plan, suggested.largest, suggested.seed)
+    and is_right_rounding(plan, suggested)
 }
 
 pub fn suggest(season: Season) -> Suggestion? {
   require season.plan.played.is_empty()
-  claim is_right_suggestion(season.plan, result)
+  claim if result is some(suggested) {
+    is_right_suggestion(season.plan, suggested)
+  } else {
+    none_is_affordable(season.plan)
+  }
 
   // However it's rounded, the suggestion is within the limit, and no more than the largest that is.
-  claim if result is some(Suggestion { seed, largest }) {
+  claim if result is some(Suggestion { seed, largest, .. }) {
     0 <= seed <= largest and is_affordable(season.plan, seed)
   }
 
   // Rounding leaves a multiple of what was asked for, and never zero.
-  claim if result is some(Suggestion { seed, largest }) and seed != largest {
+  claim if result is some(Suggestion { seed, largest, .. }) and seed != largest {
     season.plan.round_suggestion_to is some(unit) and seed.units % unit.units == 0 and 0 < seed
   }
 
@@ -97,8 +117,7 @@ pub fn suggest(season: Season) -> Suggestion? {
     no_multiple_above(season.plan, unit, suggested.seed)
   }
 
-  largest = try largest_affordable(season)
-  Suggestion { seed: round_for_poster(season, largest), largest }
+  round_for_poster(season, try largest_affordable(season))
 }
 
 fn largest_affordable(season: Season) -> Money? {
@@ -118,25 +137,32 @@ fn largest_affordable(season: Season) -> Money? {
   largest_affordable_multiple(season, most_takings, cent)
 }
 
-fn round_for_poster(season: Season, largest: Money) -> Money {
+fn round_for_poster(season: Season, largest: Money) -> Suggestion {
   require season.plan.played.is_empty()
   proved require is_largest_affordable(season.plan, largest)
-  claim is_suggested(season.plan, largest, result)
+  claim is_right_suggestion(season.plan, result)
 
-  unit = season.plan.round_suggestion_to else return largest
+  unit = season.plan.round_suggestion_to else cent
   nearest = round_down(largest, unit)
+  if nearest == largest {
+    return Suggestion { seed: largest, largest, rounding: :not_needed }
+  }
 
   // The nearest multiple is usually affordable. One count shows that, where the search would take
   // dozens to bisect its stretch. But it may draw a smaller crowd, and so be over the limit.
   to_spare = season.forecast(nearest).to_spare(nearest)
   proof spare_bounds_risk(season.plan, nearest, nearest, to_spare)
-  rounded = if is_within_limit(season, to_spare) {
+  multiple: Money? = if is_within_limit(season, to_spare) {
     nearest
   } else {
-    largest_affordable_multiple(season, nearest, unit) else return largest
+    largest_affordable_multiple(season, nearest, unit)
   }
 
-  if rounded > 0 { rounded } else { largest }
+  if multiple is some(seed) and seed > 0 {
+    Suggestion { seed, largest, rounding: :down_to(unit) }
+  } else {
+    Suggestion { seed: largest, largest, rounding: :no_multiple_of(unit) }
+  }
 }
 
 // The largest affordable multiple of `unit`, up to `top`, which is one of them.

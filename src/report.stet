@@ -17,6 +17,7 @@ import ./played { is_playable }
 pub fn write(plan: Plan) -> Text {
   claim succeeds == is_playable(plan)
   claim before suggestion(season, _) { season.plan == plan and plan.played.is_empty() }
+  claim before no_suggestion(season) { season.plan == plan and plan.played.is_empty() }
   claim before so_far(forecast) { is_for(forecast, plan) }
   claim before proceeds(forecast) { is_for(forecast, plan) }
   claim before extremes(forecast) { is_for(forecast, plan) }
@@ -30,7 +31,11 @@ pub fn write(plan: Plan) -> Text {
   forecast = season.forecast(seed_to_report(plan, suggested))
   sections = [
     heading(plan),
-    if is_under_way { so_far(forecast) } else { suggestion(season, suggested) },
+    match suggested {
+      some(found) => suggestion(season, found)
+      none if is_under_way => so_far(forecast)
+      none => no_suggestion(season)
+    },
     proceeds(forecast),
     extremes(forecast),
     ending_weeks(forecast),
@@ -101,91 +106,101 @@ fn so_far(forecast: Forecast) -> Text {
     """
 }
 
-fn suggestion(season: Season, suggested: Suggestion?) -> Text {
-  proved require is_right_suggestion(season.plan, suggested)
+fn no_suggestion(season: Season) -> Text {
+  proved require none_is_affordable(season.plan)
+  claim result.starts_with("LARGEST AFFORDABLE OPENING JACKPOT: NONE\n")
 
-  // The largest affordable jackpot is always told, whether or not it's the suggested one.
-  claim if suggested is some(Suggestion { seed, largest }) {
-    if seed == largest {
-      result.starts_with("LARGEST AFFORDABLE OPENING JACKPOT: {dollars(largest)}\n")
-    } else {
-      result.starts_with(
-        "SUGGESTED OPENING JACKPOT: {dollars(seed)}\nThe largest affordable is {dollars(largest)},"
-      )
-    }
-  } else {
-    result.starts_with("LARGEST AFFORDABLE OPENING JACKPOT: NONE\n")
-  }
-
-  // Rounding is never dropped without a word.
-  claim if suggested is some(Suggestion { largest, .. })
-      and season.plan.round_suggestion_to is some(unit)
-      and largest > 0
-      and no_multiple_above(season.plan, unit, 0) {
-    result.contains("\nNo multiple of {dollars(unit)} above $0.00 is affordable,")
-  }
-
-  // A suggested jackpot comes with its own worst loss, whatever the plan opens with.
-  claim if suggested is some(Suggestion { seed, .. }) {
-    any worst_loss(forecast) returned line {
-      forecast.season == season and forecast.seed == seed and result.contains("\n{line}\n")
-    }
-  }
-
-  // Unless it says to take care, every jackpot up to the largest affordable is within the limit.
-  claim if suggested is some(Suggestion { largest, .. }) and not result.contains("Take care") {
-    are_affordable(season.plan, 0, largest)
-  }
-
-  // It ends with the lines on smaller jackpots, and then any on those up to the largest affordable.
-  claim if suggested is some(Suggestion { seed, largest }) {
-    any smaller_seeds(_, smaller_top) returned smaller {
-      any larger_seeds(_, bottom, top) returned larger {
-        smaller_top == seed
-          and bottom == seed
-          and top == largest
-          and result.ends_with("\n{smaller}\n{larger}")
-      }
-    }
-  }
-
-  title = "LARGEST AFFORDABLE OPENING JACKPOT"
-  Suggestion { seed, largest } = suggested else return """
-    {title}: NONE
+  """
+    LARGEST AFFORDABLE OPENING JACKPOT: NONE
     No opening jackpot keeps the chance of an overall loss within {limit(season.plan)}.
     Starting from $0.00, it is {exactly(season.forecast(0).chance_of_loss())}.
 
     """
-  headline = match season.plan.round_suggestion_to {
-    some(unit) if seed < largest => """
-      SUGGESTED OPENING JACKPOT: {dollars(seed)}
-      The largest affordable is {dollars(largest)}, and you asked for a multiple of {dollars(unit)}.
-      """
-    some(unit) if seed.units % unit.units != 0 => """
-      {title}: {dollars(largest)}
-      No multiple of {dollars(unit)} above $0.00 is affordable, so this isn't rounded.
-      """
-    else => "{title}: {dollars(largest)}"
+}
+
+// Each of its pieces is some whole lines that end with a newline, so that one can also be empty.
+fn suggestion(season: Season, suggested: Suggestion) -> Text {
+  proved require is_right_suggestion(season.plan, suggested)
+  claim any headline(plan, told) returned lines {
+    plan == season.plan and told == suggested and result.starts_with(lines)
   }
 
-  forecast = season.forecast(seed)
+  // A suggested jackpot comes with its own worst loss, whatever the plan opens with.
+  claim any worst_loss(forecast) returned line {
+    forecast.season == season and forecast.seed == suggested.seed and result.contains("\n{line}")
+  }
+
+  // Unless it says to take care, every jackpot up to the largest affordable is within the limit.
+  claim if not result.contains("Take care") { are_affordable(season.plan, 0, suggested.largest) }
+
+  // It ends with the lines on smaller jackpots, and then any on those up to the largest affordable.
+  claim any smaller_seeds(_, seed) returned smaller {
+    any larger_seeds(_, bottom, top) returned larger {
+      seed == suggested.seed
+        and bottom == suggested.seed
+        and top == suggested.largest
+        and result.ends_with("\n{smaller}{larger}")
+    }
+  }
+
+  forecast = season.forecast(suggested.seed)
+  headline(season.plan, suggested)
+    + chance_against_limit(forecast)
+    + worst_loss(forecast)
+    + smaller_seeds(season, suggested.seed)
+    + larger_seeds(season, suggested.seed, suggested.largest)
+}
+
+fn headline(plan: Plan, suggested: Suggestion) -> Text {
+  proved require is_right_suggestion(plan, suggested)
+
+  // The largest affordable jackpot is always told, whether or not it's the suggested one.
+  claim if suggested.seed == suggested.largest {
+    result.starts_with("LARGEST AFFORDABLE OPENING JACKPOT: {dollars(suggested.largest)}\n")
+  } else {
+    result.starts_with(
+      "SUGGESTED OPENING JACKPOT: {dollars(suggested.seed)}\nThe largest affordable is {dollars(suggested.largest)},"
+    )
+  }
+
+  // Rounding is never dropped without a word.
+  claim if plan.round_suggestion_to is some(unit)
+      and suggested.largest > 0
+      and no_multiple_above(plan, unit, 0) {
+    result.contains("\nNo multiple of {dollars(unit)} above $0.00 is affordable,")
+  }
+
+  Suggestion { seed, largest, rounding } = suggested
+  match rounding {
+    :not_needed => "LARGEST AFFORDABLE OPENING JACKPOT: {dollars(largest)}\n"
+    :down_to(unit) => """
+      SUGGESTED OPENING JACKPOT: {dollars(seed)}
+      The largest affordable is {dollars(largest)}, and you asked for a multiple of {dollars(unit)}.
+
+      """
+    :no_multiple_of(unit) => """
+      LARGEST AFFORDABLE OPENING JACKPOT: {dollars(largest)}
+      No multiple of {dollars(unit)} above $0.00 is affordable, so this isn't rounded.
+
+      """
+  }
+}
+
+fn chance_against_limit(forecast: Forecast) -> Text {
   """
-    {headline}
-    Your limit on the chance of an overall loss is {limit(season.plan)}.
+    Your limit on the chance of an overall loss is {limit(forecast.season.plan)}.
     With this jackpot, the chance is {exactly(forecast.chance_of_loss())}.
-    {worst_loss(forecast)}
-    {smaller_seeds(season, seed)}
-    {larger_seeds(season, seed, largest)}
+
     """
 }
 
 fn worst_loss(forecast: Forecast) -> Text {
   spec plan = forecast.season.plan
   spec can_lose = shuffles_below(plan, forecast.seed, forecast.seed) > 0
-  claim (result == "At worst you lose nothing.") == not can_lose
+  claim (result == "At worst you lose nothing.\n") == not can_lose
   claim if can_lose {
     any loss: Money, week: Int {
-      result == "At worst you lose {dollars(loss)}, if the season ends in week {week}."
+      result == "At worst you lose {dollars(loss)}, if the season ends in week {week}.\n"
         and is_lowest(plan, forecast.seed, forecast.seed - loss)
         and is_first_with_lowest(plan, forecast.seed, week, forecast.seed - loss)
     }
@@ -195,11 +210,11 @@ fn worst_loss(forecast: Forecast) -> Text {
   loss = forecast.seed - ending.worst.proceeds
   if loss <= 0 {
     proof more_fall_short(plan, forecast.seed, forecast.seed, ending.worst.proceeds)
-    return "At worst you lose nothing."
+    return "At worst you lose nothing.\n"
   }
 
   proof more_fall_short(plan, forecast.seed, ending.worst.proceeds + cent, forecast.seed)
-  "At worst you lose {dollars(loss)}, if the season ends in week {ending.week}."
+  "At worst you lose {dollars(loss)}, if the season ends in week {ending.week}.\n"
 }
 
 fn smaller_seeds(season: Season, suggested: Money) -> Text {
@@ -210,13 +225,11 @@ fn smaller_seeds(season: Season, suggested: Money) -> Text {
 
   claim before safe_range(_, _, top) { top == suggested }
 
-  if suggested == 0 { return "The jackpot has to start empty." }
+  if suggested == 0 { return "The jackpot has to start empty.\n" }
   risky = largest_unaffordable(season, 0, suggested)
-    else return "Every smaller opening jackpot is within the limit too."
-  """
-    Take care: a smaller jackpot draws a different crowd, and isn't always safer.
-    {safe_range(season, risky, suggested)}
-    """
+    else return "Every smaller opening jackpot is within the limit too.\n"
+  "Take care: a smaller jackpot draws a different crowd, and isn't always safer.\n"
+    + safe_range(season, risky, suggested)
 }
 
 fn larger_seeds(season: Season, suggested: Money, largest: Money) -> Text {
@@ -230,11 +243,8 @@ fn larger_seeds(season: Season, suggested: Money, largest: Money) -> Text {
   claim before safe_range(_, risky, top) { suggested < risky and top == largest }
 
   risky = largest_unaffordable(season, suggested + cent, largest) else return ""
-  """
-    Take care: a jackpot between this one and the largest isn't always affordable.
-    {safe_range(season, risky, largest)}
-
-    """
+  "Take care: a jackpot between this one and the largest isn't always affordable.\n"
+    + safe_range(season, risky, largest)
 }
 
 // A range is called safe only if all of it is, and the cent below it is over the limit.
@@ -245,6 +255,7 @@ fn safe_range(season: Season, risky: Money, top: Money) -> Text {
   """
     Anything from {dollars(risky + cent)} to {dollars(top)} is within the limit,
     but at {dollars(risky)} the chance is {exactly(season.forecast(risky).chance_of_loss())}.
+
     """
 }
 

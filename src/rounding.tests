@@ -8,7 +8,7 @@ import ./games {
 }
 import ./model { Game, Pile }
 import ./money { Money }
-import ./opening { Suggestion, late_crowd, suggest }
+import ./opening { Rounding, Suggestion, late_crowd, suggest }
 import ./plan { Plan, RoundingUnit, refusal }
 import ./printed { expect_true_advice, expect_true_report }
 import ./report { expect_advice, with_crowd_from, write }
@@ -49,19 +49,19 @@ test "rounding to 0 is refused, even once the season is under way" with scenario
 
 test "the suggestion is rounded down only to a jackpot that's affordable" {
   plan = plan_for(late_crowd)
-  (unit, seed): (RoundingUnit, Money) = each(
-    (0.01, 980),
-    (0.03, 979.98),
-    (50, 950),
-    (900, 900),
-    (899.99, 980),
-    (250, 980),
-    (980, 980),
-    (980.01, 980),
-    (1_000_000_000_000, 980),
+  (unit, seed, rounding): (RoundingUnit, Money, Rounding) = each(
+    (0.01, 980, :not_needed),
+    (0.03, 979.98, :down_to(0.03)),
+    (50, 950, :down_to(50)),
+    (900, 900, :down_to(900)),
+    (899.99, 980, :no_multiple_of(899.99)),
+    (250, 980, :no_multiple_of(250)),
+    (980, 980, :not_needed),
+    (980.01, 980, :no_multiple_of(980.01)),
+    (1_000_000_000_000, 980, :no_multiple_of(1_000_000_000_000)),
   )
   expect suggest(Season(Plan { ..plan, round_suggestion_to: unit }))
-    == Suggestion { seed, largest: 980 }
+    == Suggestion { seed, largest: 980, rounding }
 }
 
 test "the suggestion is the largest affordable multiple, however far down it is" {
