@@ -57,12 +57,12 @@ fn Books.after_week(self, plan: Plan, takings: Amount, cost: Amount) -> Books {
 // to come. Week 0 is the opening.
 pub fn weekly_books(plan: Plan, seed: Money) -> List<Books> {
   require seed >= 0
-  claim result.size == plan.latest_week() + 1
+  claim result.size == plan.longest_season() + 1
   claim follows_plan(result, plan, seed)
 
   setup = plan.expenses.setup
   var weeks: List<Books> = [Books { seed, jackpot: seed, expenses: setup, proceeds: -setup }]
-  for week in 0..plan.latest_week() {
+  for week in 0..plan.longest_season() {
     weeks.push(
       if plan.played.get(week) is some(entry) {
         weeks[week].after_played(plan, entry)

@@ -21,7 +21,7 @@ part proofs/forecast, proofs/narrowing
 // jackpot.
 pub type Season { pub readonly plan: Plan, shuffles: Shuffles }
   claim @shuffles.deck == cards_left(@plan)
-  claim @plan.next_week() <= @plan.latest_week() == last_week(@plan)
+  claim @plan.next_week() <= @plan.longest_season() == longest_season_formula(@plan)
 
 // A season with one opening jackpot, its seed.
 pub type Forecast {
@@ -29,7 +29,8 @@ pub type Forecast {
   pub readonly seed: Money,
   pub readonly weeks: List<Books>,
 }
-  claim @weeks.size == @season.plan.latest_week() + 1 and follows_plan(@weeks, @season.plan, @seed)
+  claim @weeks.size == @season.plan.longest_season() + 1
+    and follows_plan(@weeks, @season.plan, @seed)
 
 // The courses that end in one week. `worst` and `best` differ only by their consolation prizes.
 pub data Ending { week: Int, chance: Chance, worst: Books, best: Books }
@@ -54,7 +55,7 @@ pub fn Season.forecast(self, seed: Money) -> Forecast {
 
 // The chance that the consolation prizes come to more than the ending week has to spare.
 pub fn Season.chance_of_overpaying(self, to_spare: [Money]) -> Chance {
-  require to_spare.size == @plan.latest_week() + 1
+  require to_spare.size == @plan.longest_season() + 1
   claim result.ways.value() == shuffles_overpaying(@plan, to_spare)
   claim result.out_of.value() == factorial(cards_left(@plan).size())
 
@@ -84,7 +85,7 @@ pub fn Forecast.expected_takings(self, week: Int) -> Amount {
 
 // There's one for each week from the next draw on.
 pub fn Forecast.endings(self) -> List<Ending> {
-  claim @season.plan.played.size + result.size == @season.plan.latest_week()
+  claim @season.plan.played.size + result.size == @season.plan.longest_season()
   claim every index, ending in result {
     ending.week == @season.plan.next_week() + index and has_true_odds(@season.plan, ending)
   }
@@ -300,25 +301,27 @@ pub spec fn is_highest_in(plan: Plan, seed: Money, week: Int, amount: Money) -> 
 // Some shuffle ends the season in this week, with proceeds of less than `amount`.
 pub spec fn can_fall_short(plan: Plan, seed: Money, week: Int, amount: Money) -> Bool {
   any misses in 0..cards_left(plan).losing_cards() + 1 {
-    week_after(plan, misses) == week and falling_short(plan, seed, amount, misses) > 0
+    ending_week_formula(plan, misses) == week and falling_short(plan, seed, amount, misses) > 0
   }
 }
 
 // Some shuffle ends it in this week with `amount` or more.
 pub spec fn can_reach(plan: Plan, seed: Money, week: Int, amount: Money) -> Bool {
   any misses in 0..cards_left(plan).losing_cards() + 1 {
-    week_after(plan, misses) == week
+    ending_week_formula(plan, misses) == week
       and falling_short(plan, seed, amount, misses) < shuffles_with(cards_left(plan), misses)
   }
 }
 
-// The week that the season ends in, after this many more misses.
-pub spec fn week_after(plan: Plan, misses: Int) -> Int {
+// Stands for `Plan.ending_week`: the week that the season ends in, after this many more misses.
+pub spec fn ending_week_formula(plan: Plan, misses: Int) -> Int {
   min(plan.played.size + misses + 1, plan.dates.final_week())
 }
 
-// The week that it ends in if every losing card is turned.
-pub spec fn last_week(plan: Plan) -> Int { week_after(plan, cards_left(plan).losing_cards()) }
+// Stands for `Plan.longest_season`: the week that it ends in if every losing card is turned.
+pub spec fn longest_season_formula(plan: Plan) -> Int {
+  ending_week_formula(plan, cards_left(plan).losing_cards())
+}
 
 // How many shuffles end the season in this week.
 pub spec fn shuffles_ending_in(plan: Plan, week: Int) -> Int {
@@ -327,7 +330,11 @@ pub spec fn shuffles_ending_in(plan: Plan, week: Int) -> Int {
 
 // How many of those have just this many misses.
 pub spec fn ending_in(plan: Plan, week: Int, misses: Int) -> Int {
-  if week_after(plan, misses) == week { shuffles_with(cards_left(plan), misses) } else { 0 }
+  if ending_week_formula(plan, misses) == week {
+    shuffles_with(cards_left(plan), misses)
+  } else {
+    0
+  }
 }
 
 pub spec fn is_percentile(plan: Plan, seed: Money, amount: Money, percent: Percent) -> Bool {
@@ -347,7 +354,7 @@ pub spec fn shuffles_below(plan: Plan, seed: Money, amount: Money) -> Int {
 // How many of those have just this many misses.
 pub spec fn falling_short(plan: Plan, seed: Money, amount: Money, misses: Int) -> Int {
   opaque
-  week = week_after(plan, misses)
+  week = ending_week_formula(plan, misses)
   shuffles_over(cards_left(plan), misses, proceeds_after(plan, seed, week) - amount)
 }
 
@@ -359,5 +366,5 @@ pub spec fn shuffles_overpaying(plan: Plan, to_spare: [Money]) -> Int {
 // How many of those have just this many misses.
 pub spec fn overpaying(plan: Plan, to_spare: [Money], misses: Int) -> Int {
   opaque
-  shuffles_over(cards_left(plan), misses, to_spare.get(week_after(plan, misses)) else 0)
+  shuffles_over(cards_left(plan), misses, to_spare.get(ending_week_formula(plan, misses)) else 0)
 }

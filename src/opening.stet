@@ -13,8 +13,8 @@
 // A range of seeds is always from `bottom` to `top`, and includes both.
 import ./books { jackpot_after, proceeds_after, tier_at, tier_for }
 import ./forecast {
-  Forecast, Season, falling_short, last_week, more_fall_short, seldom_below, shuffles_below,
-  shuffles_overpaying, spare_bounds_risk,
+  Forecast, Season, falling_short, longest_season_formula, more_fall_short, seldom_below,
+  shuffles_below, shuffles_overpaying, spare_bounds_risk,
 }
 import ./money { Amount, Money, cent, max_amount, whole }
 import ./plan { Plan, RoundingUnit, Tiers, max_cards }
@@ -320,7 +320,7 @@ fn Run.of_stretch(season: Season, top: Money, unit: RoundingUnit) -> Run {
 
 // Whether the chance of a loss is within the limit, with this much to spare after each week.
 fn is_within_limit(season: Season, to_spare: [Money]) -> Bool {
-  require to_spare.size == season.plan.latest_week() + 1
+  require to_spare.size == season.plan.longest_season() + 1
   claim result == seldom_overpays(season.plan, to_spare)
 
   season.chance_of_overpaying(to_spare).is_within(season.plan.loss_limit_percent)
@@ -333,7 +333,7 @@ fn stretch_start(forecast: Forecast) -> Money {
 
   plan = forecast.season.plan
   var slack = forecast.seed
-  for week in 0..plan.latest_week() {
+  for week in 0..plan.longest_season() {
     jackpot = forecast.weeks[week].jackpot
     slack = min(slack, jackpot - tier_for(plan.takings, jackpot).from_jackpot)
   }

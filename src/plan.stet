@@ -120,7 +120,7 @@ pub fn Entry.taken(self) -> Amount { @takings else 0 }
 
 pub fn Entry.card_paid(self) -> Amount { @prize else 0 }
 
-// Weeks are numbered from 1.
+// The week of the final date. Weeks are numbered from 1.
 pub fn Dates.final_week(self) -> Int {
   claim result >= 1
 
@@ -148,8 +148,8 @@ pub fn Plan.ending_week(self, misses: Size) -> Int {
   min(@next_week() + misses, @dates.final_week())
 }
 
-// This is before the final week if the deck runs out of losing cards first. Each week that was
-// called off makes them last a week longer.
-pub fn Plan.latest_week(self) -> Int {
+// The most weeks that the season can last. It stops short of the final week if the deck runs out of
+// losing cards first. Each week that was called off makes them last a week longer.
+pub fn Plan.longest_season(self) -> Int {
   min(@deck.losing_cards() + @played.count(entry => entry.called_off) + 1, @dates.final_week())
 }

@@ -1,9 +1,9 @@
 // Why the ending weeks cover every shuffle, and their ranges every amount of proceeds.
 part of forecast
 
-// Each week but the latest has one number of misses, and the latest has all that are left.
+// Each week has one number of misses, but the longest season's last has all that are left.
 proof fn misses_of_week(plan: Plan, week: Int, end: Int) {
-  require plan.next_week() <= week <= last_week(plan),
+  require plan.next_week() <= week <= longest_season_formula(plan),
     0 <= end <= cards_left(plan).losing_cards() + 1
 
   spec fewest = week - plan.next_week()
@@ -11,7 +11,7 @@ proof fn misses_of_week(plan: Plan, week: Int, end: Int) {
     == if end <= fewest {
       0
     } else {
-      range_list(fewest, if week == last_week(plan) { end } else { fewest + 1 })
+      range_list(fewest, if week == longest_season_formula(plan) { end } else { fewest + 1 })
         .sum(n => shuffles_with(cards_left(plan), n))
     }
 
@@ -19,7 +19,7 @@ proof fn misses_of_week(plan: Plan, week: Int, end: Int) {
 }
 
 proof fn odds_add_up(plan: Plan, endings: [Ending]) {
-  require 1 <= endings.size == last_week(plan) - plan.played.size
+  require 1 <= endings.size == longest_season_formula(plan) - plan.played.size
   require every index, ending in endings {
     ending.week == plan.next_week() + index and has_true_odds(plan, ending)
   }
@@ -31,7 +31,8 @@ proof fn odds_add_up(plan: Plan, endings: [Ending]) {
 }
 
 proof fn odds_so_far(plan: Plan, endings: [Ending], weeks: Int) {
-  require 0 <= weeks <= endings.size == last_week(plan) - plan.played.size, endings.size >= 1
+  require 0 <= weeks <= endings.size == longest_season_formula(plan) - plan.played.size,
+    endings.size >= 1
   require every index, ending in endings {
     ending.week == plan.next_week() + index and has_true_odds(plan, ending)
   }
@@ -60,7 +61,7 @@ proof fn range_of_week(
 ) {
   require 0 <= fewest <= most <= cards_left(plan).losing_cards()
   require every n in 0..cards_left(plan).losing_cards() + 1 {
-    (week_after(plan, n) == week) == (fewest <= n <= most)
+    (ending_week_formula(plan, n) == week) == (fewest <= n <= most)
   }
 
   require always_pays(cards_left(plan), fewest, least_paid),
@@ -87,9 +88,10 @@ proof fn range_of_week(
 }
 
 spec fn covers_every_week(plan: Plan, seed: Money, endings: [Ending]) -> Bool {
-  1 <= endings.size == last_week(plan) - plan.played.size and every index, ending in endings {
-    ending.week == plan.next_week() + index and has_true_range(plan, seed, ending)
-  }
+  1 <= endings.size == longest_season_formula(plan) - plan.played.size
+    and every index, ending in endings {
+      ending.week == plan.next_week() + index and has_true_range(plan, seed, ending)
+    }
 }
 
 proof fn lowest_of_all(plan: Plan, seed: Money, endings: [Ending], worst: Ending) {
@@ -105,7 +107,7 @@ proof fn lowest_of_all(plan: Plan, seed: Money, endings: [Ending], worst: Ending
       plan,
       seed,
       lowest,
-      endings[week_after(plan, n) - plan.next_week()].worst.proceeds,
+      endings[ending_week_formula(plan, n) - plan.next_week()].worst.proceeds,
       n,
     )
   }
@@ -114,18 +116,19 @@ proof fn lowest_of_all(plan: Plan, seed: Money, endings: [Ending], worst: Ending
 }
 
 proof fn none_sooner(plan: Plan, seed: Money, endings: [Ending], week: Int, lowest: Money) {
-  require covers_every_week(plan, seed, endings), plan.next_week() <= week <= last_week(plan)
+  require covers_every_week(plan, seed, endings),
+    plan.next_week() <= week <= longest_season_formula(plan)
   require every index in 0..week - plan.next_week() { lowest < endings[index].worst.proceeds }
   claim every earlier in 1..week { not can_fall_short(plan, seed, earlier, lowest + cent) }
 
   prove every n in 0..cards_left(plan).losing_cards() + 1 {
-    if week_after(plan, n) < week { falling_short(plan, seed, lowest + cent, n) == 0 }
+    if ending_week_formula(plan, n) < week { falling_short(plan, seed, lowest + cent, n) == 0 }
   } by {
     falls_short_of_more(
       plan,
       seed,
       lowest + cent,
-      endings[week_after(plan, n) - plan.next_week()].worst.proceeds,
+      endings[ending_week_formula(plan, n) - plan.next_week()].worst.proceeds,
       n,
     )
   }
@@ -143,7 +146,7 @@ proof fn highest_of_all(plan: Plan, seed: Money, endings: [Ending], best: Ending
     falls_short_of_more(
       plan,
       seed,
-      endings[week_after(plan, n) - plan.next_week()].best.proceeds + cent,
+      endings[ending_week_formula(plan, n) - plan.next_week()].best.proceeds + cent,
       highest + cent,
       n,
     )
@@ -202,20 +205,20 @@ pub proof fn falls_short_of_more(plan: Plan, seed: Money, less: Money, more: Mon
     <= falling_short(plan, seed, more, misses)
     <= shuffles_with(cards_left(plan), misses)
 
-  proceeds = proceeds_after(plan, seed, week_after(plan, misses))
+  proceeds = proceeds_after(plan, seed, ending_week_formula(plan, misses))
   fewer_shuffles_over(cards_left(plan), misses, proceeds - more, proceeds - less)
 }
 
 // With no less to spare in any week, no more shuffles fall short, and the other way around.
 pub proof fn spare_bounds_risk(plan: Plan, seed: Money, amount: Money, to_spare: [Money]) {
-  require to_spare.size == last_week(plan) + 1
+  require to_spare.size == longest_season_formula(plan) + 1
   claim if every week, spare in to_spare { proceeds_after(plan, seed, week) - amount <= spare } {
     shuffles_overpaying(plan, to_spare) <= shuffles_below(plan, seed, amount)
   } by {
     prove every n in 0..cards_left(plan).losing_cards() + 1 {
       overpaying(plan, to_spare, n) <= falling_short(plan, seed, amount, n)
     } by {
-      week = week_after(plan, n)
+      week = ending_week_formula(plan, n)
       fewer_shuffles_over(
         cards_left(plan),
         n,
@@ -231,7 +234,7 @@ pub proof fn spare_bounds_risk(plan: Plan, seed: Money, amount: Money, to_spare:
     prove every n in 0..cards_left(plan).losing_cards() + 1 {
       falling_short(plan, seed, amount, n) <= overpaying(plan, to_spare, n)
     } by {
-      week = week_after(plan, n)
+      week = ending_week_formula(plan, n)
       fewer_shuffles_over(
         cards_left(plan),
         n,

@@ -45,7 +45,7 @@ proof fn same_course(before: Plan, after: Plan, seed: Money, amount: Money, miss
   }
 
   played = after.played.size
-  week = week_after(after, misses)
+  week = ending_week_formula(after, misses)
   prove could_happen(after, played)
   same_cards(before, after, seed, played - 1)
   same_money(before, after, seed, week)

@@ -10,14 +10,14 @@ spec fn slack_after(plan: Plan, seed: Money, week: Int) -> Money {
 spec fn is_stretch(plan: Plan, bottom: Money, top: Money) -> Bool {
   plan.played.is_empty()
     and 0 <= bottom <= top
-    and every week in 0..plan.latest_week() { top - bottom <= slack_after(plan, top, week) }
+    and every week in 0..plan.longest_season() { top - bottom <= slack_after(plan, top, week) }
 }
 
 spec fn is_run(plan: Plan, run: Run, unit: Money) -> Bool {
   0 <= run.bottom <= run.top
     and is_multiple(run.bottom, unit)
     and run.stretches >= 1
-    and run.least_to_spare.size == run.most_to_spare.size == plan.latest_week() + 1
+    and run.least_to_spare.size == run.most_to_spare.size == plan.longest_season() + 1
     and every seed: Money {
       if run.bottom <= seed <= run.top and is_multiple(seed, unit) {
         has_in_bounds(plan, run, seed)
@@ -61,7 +61,7 @@ spec fn seldom_overpays(plan: Plan, to_spare: [Money]) -> Bool {
 }
 
 proof fn run_bounds_risk(plan: Plan, run: Run, unit: Money) {
-  require is_run(plan, run, unit), plan.latest_week() == last_week(plan)
+  require is_run(plan, run, unit), plan.longest_season() == longest_season_formula(plan)
   claim every seed: Money {
     if run.bottom <= seed <= run.top and is_multiple(seed, unit) {
       (is_affordable(plan, seed) or not seldom_overpays(plan, run.least_to_spare))
@@ -84,7 +84,7 @@ proof fn run_bounds_risk(plan: Plan, run: Run, unit: Money) {
 proof fn same_proceeds_throughout(plan: Plan, bottom: Money, top: Money) {
   require is_stretch(plan, bottom, top)
   claim every seed: Money, week: Int {
-    if bottom <= seed <= top and 0 <= week <= plan.latest_week() {
+    if bottom <= seed <= top and 0 <= week <= plan.longest_season() {
       proceeds_after(plan, seed, week) == proceeds_after(plan, top, week)
     }
   } by {
@@ -128,7 +128,7 @@ proof fn same_risk(plan: Plan, bottom: Money, top: Money, seed: Money) {
 }
 
 proof fn same_proceeds(plan: Plan, bottom: Money, top: Money, seed: Money, weeks: Int) {
-  require is_stretch(plan, bottom, top), bottom <= seed <= top, 0 <= weeks <= plan.latest_week()
+  require is_stretch(plan, bottom, top), bottom <= seed <= top, 0 <= weeks <= plan.longest_season()
   claim jackpot_after(plan, seed, weeks) == jackpot_after(plan, top, weeks) - (top - seed)
   claim proceeds_after(plan, seed, weeks) == proceeds_after(plan, top, weeks)
 
