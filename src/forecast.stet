@@ -6,22 +6,17 @@ import ./books {
 }
 import ./chance { Chance }
 import ./money { Amount, Money, Percent, cent, whole }
-import ./plan { Cards, Plan }
-import ./played {
-  cards_left, check_played, could_happen, is_playable, one_card_a_draw, prizes_left,
+import ./plan { Plan }
+import ./played { cards_left, could_happen, is_playable, prizes_left }
+import ./season {
+  Season, ending_week_formula, longest_season_formula, overpaying, shuffles_overpaying,
 }
 import ./shuffles {
-  Shuffles, always_pays, could_be_paid_before, fewer_shuffles_over, more_misses_pay_more,
-  never_exceeds, every_shuffle_is_counted, factorial, shuffles_over, shuffles_with,
+  always_pays, could_be_paid_before, fewer_shuffles_over, more_misses_pay_more, never_exceeds,
+  every_shuffle_is_counted, factorial, shuffles_over, shuffles_with,
 }
 
 part proofs/forecast, proofs/narrowing
-
-// A plan whose remaining shuffles have been counted. That's the slow part, and serves every opening
-// jackpot.
-pub type Season { pub readonly plan: Plan, shuffles: Shuffles }
-  claim @shuffles.deck == cards_left(@plan)
-  claim @plan.next_week() <= @plan.longest_season() == longest_season_formula(@plan)
 
 // A season with one opening jackpot, its seed.
 pub type Forecast {
@@ -35,38 +30,11 @@ pub type Forecast {
 // The courses that end in one week. `worst` and `best` differ only by their consolation prizes.
 pub data Ending { week: Int, chance: Chance, worst: Books, best: Books }
 
-pub fn Season.new(plan: Plan) -> Season {
-  claim succeeds == is_playable(plan)
-  claim if succeeds { result.plan == plan }
-
-  cards = check_played(plan)
-  proof one_card_a_draw(plan, plan.played.size)
-  Season { plan, shuffles: Shuffles(cards) }
-}
-
-pub fn Season.cards_left(self) -> read Cards { @shuffles.deck }
-
-pub fn Season.forecast(self, seed: Money) -> Forecast {
+pub fn Forecast.new(season: Season, seed: Money) -> Forecast {
   require seed >= 0
-  claim result.season == self and result.seed == seed
+  claim result.season == season and result.seed == seed
 
-  Forecast { season: self, seed, weeks: weekly_books(@plan, seed) }
-}
-
-// The chance that the consolation prizes come to more than the ending week has to spare.
-pub fn Season.chance_of_overpaying(self, to_spare: [Money]) -> Chance {
-  require to_spare.size == @plan.longest_season() + 1
-  claim result.ways.value() == shuffles_overpaying(@plan, to_spare)
-  claim result.out_of.value() == factorial(cards_left(@plan).size())
-
-  var count = Nat.zero()
-  for misses in 0..@shuffles.deck.losing_cards() + 1 {
-    invariant count.value() == range_list(0, misses).sum(n => overpaying(@plan, to_spare, n))
-
-    count = count.add(@shuffles.count_over(misses, to_spare[@plan.ending_week(misses)]))
-  }
-
-  @shuffles.chance_of(count)
+  Forecast { season, seed, weeks: weekly_books(season.plan, seed) }
 }
 
 // What the plan's rows give for the jackpot that a played week really started with.
@@ -217,60 +185,65 @@ pub fn Forecast.average(self) -> Money {
   Money.units(mean.to_int() else panic("a mean is no larger than what it's the mean of"))
 }
 
-// Entering a drawn week that took and spent just what was planned never widens the range of
-// proceeds.
-pub proof fn planned_week_never_widens(
-  before: Plan,
-  after: Plan,
-  seed: Money,
-  lowest: (Money, Money),
-  highest: (Money, Money),
-) {
-  require adds_planned_week(before, after, seed)
-  claim if is_lowest(before, seed, lowest.0) and is_lowest(after, seed, lowest.1) {
-    lowest.0 <= lowest.1
-  }
+// The same rules as formulas, for claims.
 
-  claim if is_highest(before, seed, highest.0) and is_highest(after, seed, highest.1) {
-    highest.1 <= highest.0
-  }
-
-  no_new_proceeds(before, after, seed, lowest.0)
-  no_new_proceeds(before, after, seed, highest.0 + cent)
-  if lowest.1 < lowest.0 { more_fall_short(after, seed, lowest.1 + cent, lowest.0) }
-  if highest.0 < highest.1 { more_fall_short(after, seed, highest.0 + cent, highest.1) }
+// Stands for `Forecast.chance_below`: how many shuffles leave proceeds of less than `amount`.
+pub spec fn shuffles_below(plan: Plan, seed: Money, amount: Money) -> Int {
+  range_list(0, cards_left(plan).losing_cards() + 1).sum(n => falling_short(plan, seed, amount, n))
 }
 
-// `after` is `before` with one more week entered. Any card that's left may have been turned in it.
-pub spec fn adds_planned_week(before: Plan, after: Plan, seed: Money) -> Bool {
-  entry = after.played.last() else return false
-  expected = tier_at(before.takings, jackpot_after(before, seed, before.played.size)).weekly
-  after.played == before.played + [entry]
-    and after.deck == before.deck
-    and after.dates == before.dates
-    and after.shares == before.shares
-    and after.expenses == before.expenses
-    and after.takings == before.takings
-    and is_playable(after)
-    and not entry.called_off
-    and entry.takings == expected
-    and (entry.expenses is none or entry.expenses == before.expenses.weekly)
+// How many of those have just this many misses.
+pub spec fn falling_short(plan: Plan, seed: Money, amount: Money, misses: Int) -> Int {
+  opaque
+  week = ending_week_formula(plan, misses)
+  shuffles_over(cards_left(plan), misses, proceeds_after(plan, seed, week) - amount)
 }
 
+// No more than `percent` of shuffles leave proceeds of less than `amount`.
+pub spec fn seldom_below(plan: Plan, seed: Money, amount: Money, percent: Percent) -> Bool {
+  shuffles_below(plan, seed, amount) * whole <= factorial(cards_left(plan).size()) * percent.units
+}
+
+// Stands for `Forecast.percentile`.
+pub spec fn is_percentile(plan: Plan, seed: Money, amount: Money, percent: Percent) -> Bool {
+  seldom_below(plan, seed, amount, percent) and not seldom_below(plan, seed, amount + cent, percent)
+}
+
+// Stands for `Forecast.worst_ending`: no shuffle leaves less than `amount`, and one leaves that.
+pub spec fn is_lowest(plan: Plan, seed: Money, amount: Money) -> Bool {
+  shuffles_below(plan, seed, amount) == 0 and shuffles_below(plan, seed, amount + cent) > 0
+}
+
+// Stands for `Forecast.best_ending`: no shuffle leaves more than `amount`, and one leaves that.
+pub spec fn is_highest(plan: Plan, seed: Money, amount: Money) -> Bool {
+  shuffles_below(plan, seed, amount) < factorial(cards_left(plan).size())
+    and shuffles_below(plan, seed, amount + cent) == factorial(cards_left(plan).size())
+}
+
+// The worst ending's week: `amount` is its lowest, and every season that ends sooner leaves more.
+pub spec fn is_first_with_lowest(plan: Plan, seed: Money, week: Int, amount: Money) -> Bool {
+  is_lowest_in(plan, seed, week, amount)
+    and every earlier in 1..week { not can_fall_short(plan, seed, earlier, amount + cent) }
+}
+
+// This, `has_true_books` and `has_true_range` stand for `Forecast.ending`.
 pub spec fn has_true_odds(plan: Plan, ending: Ending) -> Bool {
   ending.chance.ways.value() == shuffles_ending_in(plan, ending.week)
     and ending.chance.out_of.value() == factorial(cards_left(plan).size())
 }
 
-// No shuffle leaves proceeds of less than `amount`, and one leaves just that.
-pub spec fn is_lowest(plan: Plan, seed: Money, amount: Money) -> Bool {
-  shuffles_below(plan, seed, amount) == 0 and shuffles_below(plan, seed, amount + cent) > 0
+// How many shuffles end the season in this week.
+pub spec fn shuffles_ending_in(plan: Plan, week: Int) -> Int {
+  range_list(0, cards_left(plan).losing_cards() + 1).sum(n => ending_in(plan, week, n))
 }
 
-// No shuffle leaves more than `amount`, and one leaves just that.
-pub spec fn is_highest(plan: Plan, seed: Money, amount: Money) -> Bool {
-  shuffles_below(plan, seed, amount) < factorial(cards_left(plan).size())
-    and shuffles_below(plan, seed, amount + cent) == factorial(cards_left(plan).size())
+// How many of those have just this many misses.
+pub spec fn ending_in(plan: Plan, week: Int, misses: Int) -> Int {
+  if ending_week_formula(plan, misses) == week {
+    shuffles_with(cards_left(plan), misses)
+  } else {
+    0
+  }
 }
 
 pub spec fn has_true_books(plan: Plan, seed: Money, ending: Ending) -> Bool {
@@ -286,12 +259,6 @@ pub spec fn has_true_range(plan: Plan, seed: Money, ending: Ending) -> Bool {
 // No season that ends in this week leaves less than `amount`, and one leaves just that.
 pub spec fn is_lowest_in(plan: Plan, seed: Money, week: Int, amount: Money) -> Bool {
   not can_fall_short(plan, seed, week, amount) and can_fall_short(plan, seed, week, amount + cent)
-}
-
-// That's so of this week, and every season that ends sooner leaves more.
-pub spec fn is_first_with_lowest(plan: Plan, seed: Money, week: Int, amount: Money) -> Bool {
-  is_lowest_in(plan, seed, week, amount)
-    and every earlier in 1..week { not can_fall_short(plan, seed, earlier, amount + cent) }
 }
 
 pub spec fn is_highest_in(plan: Plan, seed: Money, week: Int, amount: Money) -> Bool {
@@ -311,60 +278,4 @@ pub spec fn can_reach(plan: Plan, seed: Money, week: Int, amount: Money) -> Bool
     ending_week_formula(plan, misses) == week
       and falling_short(plan, seed, amount, misses) < shuffles_with(cards_left(plan), misses)
   }
-}
-
-// Stands for `Plan.ending_week`: the week that the season ends in, after this many more misses.
-pub spec fn ending_week_formula(plan: Plan, misses: Int) -> Int {
-  min(plan.played.size + misses + 1, plan.dates.final_week())
-}
-
-// Stands for `Plan.longest_season`: the week that it ends in if every losing card is turned.
-pub spec fn longest_season_formula(plan: Plan) -> Int {
-  ending_week_formula(plan, cards_left(plan).losing_cards())
-}
-
-// How many shuffles end the season in this week.
-pub spec fn shuffles_ending_in(plan: Plan, week: Int) -> Int {
-  range_list(0, cards_left(plan).losing_cards() + 1).sum(n => ending_in(plan, week, n))
-}
-
-// How many of those have just this many misses.
-pub spec fn ending_in(plan: Plan, week: Int, misses: Int) -> Int {
-  if ending_week_formula(plan, misses) == week {
-    shuffles_with(cards_left(plan), misses)
-  } else {
-    0
-  }
-}
-
-pub spec fn is_percentile(plan: Plan, seed: Money, amount: Money, percent: Percent) -> Bool {
-  seldom_below(plan, seed, amount, percent) and not seldom_below(plan, seed, amount + cent, percent)
-}
-
-// No more than `percent` of shuffles leave proceeds of less than `amount`.
-pub spec fn seldom_below(plan: Plan, seed: Money, amount: Money, percent: Percent) -> Bool {
-  shuffles_below(plan, seed, amount) * whole <= factorial(cards_left(plan).size()) * percent.units
-}
-
-// How many shuffles leave proceeds of less than `amount`.
-pub spec fn shuffles_below(plan: Plan, seed: Money, amount: Money) -> Int {
-  range_list(0, cards_left(plan).losing_cards() + 1).sum(n => falling_short(plan, seed, amount, n))
-}
-
-// How many of those have just this many misses.
-pub spec fn falling_short(plan: Plan, seed: Money, amount: Money, misses: Int) -> Int {
-  opaque
-  week = ending_week_formula(plan, misses)
-  shuffles_over(cards_left(plan), misses, proceeds_after(plan, seed, week) - amount)
-}
-
-// How many shuffles pay more in consolation prizes than their ending week has to spare.
-pub spec fn shuffles_overpaying(plan: Plan, to_spare: [Money]) -> Int {
-  range_list(0, cards_left(plan).losing_cards() + 1).sum(n => overpaying(plan, to_spare, n))
-}
-
-// How many of those have just this many misses.
-pub spec fn overpaying(plan: Plan, to_spare: [Money], misses: Int) -> Int {
-  opaque
-  shuffles_over(cards_left(plan), misses, to_spare.get(ending_week_formula(plan, misses)) else 0)
 }

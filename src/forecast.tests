@@ -24,7 +24,7 @@ test "each ending week's odds, worst books and best books are the model's" (
   game = small.game()
   courses = game.courses(seed)
   season = Season(plan_for(game))
-  endings = season.forecast(Money.units(seed)).endings()
+  endings = Forecast(season, Money.units(seed)).endings()
   expect Set.of(endings.map(ending => ending.week))
     == Set.of(courses.keys().map(course => course.week))
   for ending in endings {
@@ -42,7 +42,7 @@ test "somebody wins by the final date" (small: SmallGame) {
   game = small.game()
   season = Season(plan_for(game))
   var count = Nat.zero()
-  for ending in season.forecast(0).endings() {
+  for ending in Forecast(season, 0).endings() {
     expect ending.week <= game.final_week
     count = count.add(ending.chance.ways)
   }
@@ -54,7 +54,7 @@ test "the chance of every amount of proceeds is the model's" (small: SmallGame, 
   game = small.game()
   courses = game.courses(seed)
   season = Season(plan_for(game))
-  forecast = season.forecast(Money.units(seed))
+  forecast = Forecast(season, Money.units(seed))
   for proceeds in Set.of(courses.keys().map(course => course.proceeds(seed))) {
     for amount in [proceeds, proceeds + 1] {
       expected = how_often(courses, course => course.proceeds(seed) < amount)
@@ -67,14 +67,14 @@ test "a loss is paying out more than was taken" (small: SmallGame, seed: Takings
   game = small.game()
   losses = how_often(game.courses(seed), course => course.is_loss())
   season = Season(plan_for(game))
-  expect season.forecast(Money.units(seed)).chance_of_loss().is_exactly(losses, game)
+  expect Forecast(season, Money.units(seed)).chance_of_loss().is_exactly(losses, game)
 }
 
 test "no course ends outside the range, and both ends happen" (small: SmallGame, seed: Takings) {
   game = small.game()
   proceeds = game.courses(seed).keys().map(course => course.proceeds(seed))
   season = Season(plan_for(game))
-  forecast = season.forecast(Money.units(seed))
+  forecast = Forecast(season, Money.units(seed))
   expect forecast.worst_ending().worst.proceeds.units == proceeds.min()
   expect forecast.best_ending().best.proceeds.units == proceeds.max()
 }
@@ -82,14 +82,14 @@ test "no course ends outside the range, and both ends happen" (small: SmallGame,
 test "a percentile is the most that so few fall short of" (small: SmallGame, seed: Takings) {
   game = small.game()
   season = Season(plan_for(game))
-  cents = season.forecast(Money.units(seed)).percentile(season.plan.loss_limit_percent).units
+  cents = Forecast(season, Money.units(seed)).percentile(season.plan.loss_limit_percent).units
   expect game.is_percentile(game.courses(seed), seed, cents, game.limit)
 }
 
 test "the average is the model's, to half a cent" (small: SmallGame, seed: Takings) {
   game = small.game()
   season = Season(plan_for(game))
-  average = season.forecast(Money.units(seed)).average()
+  average = Forecast(season, Money.units(seed)).average()
   expect game.is_average(game.courses(seed), seed, average.units)
 }
 
@@ -98,7 +98,7 @@ test "an average that falls on half a cent goes to the even cent" {
   (takings, average) = each((1, 2), (3, 4))
   game = Game { ..plain_game, blanks: 1, final_week: 2, to_jackpot: 0, tiers: [(0, takings)] }
   season = Season(plan_for(game))
-  expect season.forecast(0).average().units == average
+  expect Forecast(season, 0).average().units == average
 }
 
 test "the forecast starts at the next draw, without the cards that were turned" {
@@ -108,7 +108,7 @@ test "the forecast starts at the next draw, without the cards that were turned" 
     Entry { called_off: true },
   ]
   season = Season(Plan { ..Plan.parse(example), played })
-  forecast = season.forecast(500)
+  forecast = Forecast(season, 500)
   endings = forecast.endings()
   expect endings.map(ending => ending.week) == List.filled_by(13, index => 4 + index)
   expect endings[0].chance.fraction() == "1/52" and endings[12].chance.fraction() == "10/13"
@@ -119,7 +119,7 @@ test "the forecast starts at the next draw, without the cards that were turned" 
 
 fn proceeds_range(game: Game, seed: Int) -> (Money, Money) {
   season = Season(plan_for(game, seed))
-  forecast = season.forecast(Money.units(seed))
+  forecast = Forecast(season, Money.units(seed))
   (forecast.worst_ending().worst.proceeds, forecast.best_ending().best.proceeds)
 }
 

@@ -13,12 +13,12 @@
 // A range of seeds is always from `bottom` to `top`, and includes both.
 import ./books { jackpot_after, proceeds_after, tier_at, tier_for }
 import ./forecast {
-  Forecast, Season, falling_short, longest_season_formula, more_fall_short, seldom_below,
-  shuffles_below, shuffles_overpaying, spare_bounds_risk,
+  Forecast, falling_short, more_fall_short, seldom_below, shuffles_below, spare_bounds_risk,
 }
 import ./money { Amount, Money, cent, max_amount, whole }
 import ./plan { Plan, RoundingUnit, Tiers, max_cards }
 import ./played { cards_left }
+import ./season { Season, longest_season_formula, shuffles_overpaying }
 import ./shuffles { all_shuffles_over, every_shuffle_is_counted, factorial, shuffles_with }
 
 part proofs/opening
@@ -150,7 +150,7 @@ fn round_for_poster(season: Season, largest: Money) -> Suggestion {
 
   // The nearest multiple is usually affordable. One count shows that, where the search would take
   // dozens to bisect its stretch. But it may draw a smaller crowd, and so be over the limit.
-  to_spare = season.forecast(nearest).to_spare(nearest)
+  to_spare = Forecast(season, nearest).to_spare(nearest)
   proof spare_bounds_risk(season.plan, nearest, nearest, to_spare)
   multiple: Money? = if is_within_limit(season, to_spare) {
     nearest
@@ -181,7 +181,7 @@ fn largest_affordable_multiple(season: Season, top: Money, unit: RoundingUnit) -
 
   stretch = try highest_stretch(season, :affordable, 0, top, unit)
   limit = season.plan.loss_limit_percent
-  largest = season.forecast(stretch.top).percentile_between(stretch.bottom, stretch.top, limit)
+  largest = Forecast(season, stretch.top).percentile_between(stretch.bottom, stretch.top, limit)
   proof affordable_up_to(season.plan, stretch.bottom, stretch.top, largest)
   proof unaffordable_from(season.plan, stretch.bottom, stretch.top, largest + cent)
   round_down(largest, unit)
@@ -306,7 +306,7 @@ fn Run.of_stretch(season: Season, top: Money, unit: RoundingUnit) -> Run {
   proved require is_multiple(top, unit)
   claim result.top == top and is_run(season.plan, result, unit)
 
-  forecast = season.forecast(top)
+  forecast = Forecast(season, top)
   bottom = top - round_down(top - stretch_start(forecast), unit)
   proof same_proceeds_throughout(season.plan, bottom, top)
   Run {

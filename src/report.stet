@@ -3,7 +3,7 @@ import unicode
 import ./books { Books }
 import ./chance { Chance }
 import ./forecast {
-  Forecast, Season, is_first_with_lowest, is_highest, is_lowest, is_percentile, more_fall_short,
+  Forecast, is_first_with_lowest, is_highest, is_lowest, is_percentile, more_fall_short,
   shuffles_below,
 }
 import ./money { Money, cent, dollars }
@@ -13,6 +13,7 @@ import ./opening {
 }
 import ./plan { Plan }
 import ./played { is_playable }
+import ./season { Season }
 
 pub fn write(plan: Plan) -> Text {
   claim succeeds == is_playable(plan)
@@ -28,7 +29,7 @@ pub fn write(plan: Plan) -> Text {
   // Once a week has been played, the seed is spent and there's nothing to suggest.
   is_under_way = not plan.played.is_empty()
   suggested = if is_under_way { none } else { suggest(season) }
-  forecast = season.forecast(seed_to_report(plan, suggested))
+  forecast = Forecast(season, seed_to_report(plan, suggested))
   sections = [
     heading(plan),
     match suggested {
@@ -113,7 +114,7 @@ fn no_suggestion(season: Season) -> Text {
   """
     LARGEST AFFORDABLE OPENING JACKPOT: NONE
     No opening jackpot keeps the chance of an overall loss within {limit(season.plan)}.
-    Starting from $0.00, it is {exactly(season.forecast(0).chance_of_loss())}.
+    Starting from $0.00, it is {exactly(Forecast(season, 0).chance_of_loss())}.
 
     """
 }
@@ -143,7 +144,7 @@ fn suggestion(season: Season, suggested: Suggestion) -> Text {
     }
   }
 
-  forecast = season.forecast(suggested.seed)
+  forecast = Forecast(season, suggested.seed)
   headline(season.plan, suggested)
     + chance_against_limit(forecast)
     + worst_loss(forecast)
@@ -254,7 +255,7 @@ fn safe_range(season: Season, risky: Money, top: Money) -> Text {
 
   """
     Anything from {dollars(risky + cent)} to {dollars(top)} is within the limit,
-    but at {dollars(risky)} the chance is {exactly(season.forecast(risky).chance_of_loss())}.
+    but at {dollars(risky)} the chance is {exactly(Forecast(season, risky).chance_of_loss())}.
 
     """
 }

@@ -2,7 +2,6 @@
 import server/scenarios
 import ./command { expect_refusal, expect_report }
 import ./examples { example, example_game }
-import ./forecast { Season }
 import ./games {
   ClubGame, PatchyGame, SmallGame, Takings, Turns, json_for, plain_game, plan_for, played_on,
 }
@@ -12,6 +11,7 @@ import ./opening { Rounding, Suggestion, late_crowd, suggest }
 import ./plan { Plan, RoundingUnit, refusal }
 import ./printed { expect_true_advice, expect_true_report }
 import ./report { expect_advice, with_crowd_from, write }
+import ./season { Season }
 
 // Its largest affordable jackpot is $92.50.
 const four_cards = Game {

@@ -1,6 +1,8 @@
 // Why the ending weeks cover every shuffle, and their ranges every amount of proceeds.
 part of forecast
 
+import ../season
+
 // Each week has one number of misses, but the longest season's last has all that are left.
 proof fn misses_of_week(plan: Plan, week: Int, end: Int) {
   require plan.next_week() <= week <= longest_season_formula(plan),

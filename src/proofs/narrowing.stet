@@ -1,5 +1,48 @@
-// Why every course after a week that went as planned was already one of the courses before it.
+// The theorem that a week that went as planned never widens the range of proceeds. It holds because
+// every course after that week was already one of the courses before it.
 part of forecast
+
+import ../season
+
+// Entering a drawn week that took and spent just what was planned never widens the range of
+// proceeds.
+pub proof fn planned_week_never_widens(
+  before: Plan,
+  after: Plan,
+  seed: Money,
+  lowest: (Money, Money),
+  highest: (Money, Money),
+) {
+  require adds_planned_week(before, after, seed)
+  claim if is_lowest(before, seed, lowest.0) and is_lowest(after, seed, lowest.1) {
+    lowest.0 <= lowest.1
+  }
+
+  claim if is_highest(before, seed, highest.0) and is_highest(after, seed, highest.1) {
+    highest.1 <= highest.0
+  }
+
+  no_new_proceeds(before, after, seed, lowest.0)
+  no_new_proceeds(before, after, seed, highest.0 + cent)
+  if lowest.1 < lowest.0 { more_fall_short(after, seed, lowest.1 + cent, lowest.0) }
+  if highest.0 < highest.1 { more_fall_short(after, seed, highest.0 + cent, highest.1) }
+}
+
+// `after` is `before` with one more week entered. Any card that's left may have been turned in it.
+pub spec fn adds_planned_week(before: Plan, after: Plan, seed: Money) -> Bool {
+  entry = after.played.last() else return false
+  expected = tier_at(before.takings, jackpot_after(before, seed, before.played.size)).weekly
+  after.played == before.played + [entry]
+    and after.deck == before.deck
+    and after.dates == before.dates
+    and after.shares == before.shares
+    and after.expenses == before.expenses
+    and after.takings == before.takings
+    and is_playable(after)
+    and not entry.called_off
+    and entry.takings == expected
+    and (entry.expenses is none or entry.expenses == before.expenses.weekly)
+}
 
 proof fn no_new_proceeds(before: Plan, after: Plan, seed: Money, amount: Money) {
   require adds_planned_week(before, after, seed)

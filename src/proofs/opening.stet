@@ -1,6 +1,8 @@
 // Why one forecast settles a whole stretch of seeds, and why the search starts high enough.
 part of opening
 
+import ../season
+
 // How far the jackpot could fall after this week, and still draw the same crowd in the next.
 spec fn slack_after(plan: Plan, seed: Money, week: Int) -> Money {
   jackpot = jackpot_after(plan, seed, week)
