@@ -124,3 +124,16 @@ fn tally_hands(prizes: [Amount]) -> List<Tally> {
 
   hands
 }
+
+// What the tallies mean, for claims.
+
+// The tally counts just the hands of this size that can be picked from `prizes`.
+spec fn counts_size(tally: Tally, prizes: [Amount], size: Int) -> Bool {
+  opaque
+  every x: AnyAmount { tally.over(x.amount) == hands_over(prizes, size, x.amount) }
+}
+
+// Each tally does that for the size that's its index.
+spec fn counts_hands(hands: [Tally], prizes: [Amount]) -> Bool {
+  every size in 0..hands.size { counts_size(hands[size], prizes, size) }
+}

@@ -110,8 +110,6 @@ pub fn Deck.prizes(self) -> List<Amount> {
   prizes
 }
 
-pub fn Deck.face_down(self) -> Cards { Cards { jackpot_cards: @jackpot_cards, prizes: @prizes() } }
-
 pub fn Cards.size(self) -> Int { @jackpot_cards + @prizes.size }
 
 pub fn Cards.losing_cards(self) -> Int { @prizes.size }

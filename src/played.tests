@@ -28,7 +28,7 @@ fn refusal(entries: [Str], opening_jackpot: Int? = 100_00) -> Text {
 }
 
 test "each drawn week takes out one card that pays just its prize" {
-  expect cards_after([off]) == plan_for(six_cards).deck.face_down()
+  expect cards_after([off]) == Cards { jackpot_cards: 2, prizes: plan_for(six_cards).deck.prizes() }
   expect cards_after([twenty]).prizes.sorted() == [0, 0, 20]
   expect cards_after([blank, off, blank]).prizes == [20, 20]
   expect cards_after([twenty, blank, twenty, blank]) == Cards { jackpot_cards: 2, prizes: [] }

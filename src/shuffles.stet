@@ -8,7 +8,7 @@ import ./money { Amount, Money, cent }
 import ./plan { Cards }
 import ./tally { AnyAmount, Tally }
 
-part hands, proofs/hands, proofs/shuffles, proofs/turning, proofs/turned
+part hands, proofs/hands, proofs/shuffles, proofs/card_by_card, proofs/known_cards
 
 // `counts` and `per_hand` are indexed by the number of misses.
 pub type Shuffles {
@@ -201,13 +201,4 @@ pub spec fn factorial(n: Int) -> Int {
   claim result >= 1
 
   if n <= 0 { 1 } else { factorial(n - 1) * n }
-}
-
-spec fn counts_size(tally: Tally, prizes: [Amount], size: Int) -> Bool {
-  opaque
-  every x: AnyAmount { tally.over(x.amount) == hands_over(prizes, size, x.amount) }
-}
-
-spec fn counts_hands(hands: [Tally], prizes: [Amount]) -> Bool {
-  every size in 0..hands.size { counts_size(hands[size], prizes, size) }
 }

@@ -1,6 +1,10 @@
 import ./games { ClubGame, SmallGame, plan_for }
 import ./plan { Consolation, Deck }
 
+fn shuffles_of(deck: Deck) -> Shuffles {
+  Shuffles(Cards { jackpot_cards: deck.jackpot_cards, prizes: deck.prizes() })
+}
+
 // One jackpot card, a $10 card, a $5 card and a blank.
 const four_cards = Deck {
   cards: 4,
@@ -8,7 +12,7 @@ const four_cards = Deck {
 }
 
 test "no card pays twice" {
-  shuffles = Shuffles(four_cards.face_down())
+  shuffles = shuffles_of(four_cards)
   expect shuffles.consolation_range(0) == (0, 0)
   expect shuffles.consolation_range(1) == (0, 10)
   expect shuffles.consolation_range(2) == (5, 15)
@@ -16,7 +20,7 @@ test "no card pays twice" {
 }
 
 test "two misses pay $5, $10 or $15, in two shuffles each" {
-  shuffles = Shuffles(four_cards.face_down())
+  shuffles = shuffles_of(four_cards)
   expect shuffles.count_over(2, 4.99).to_u64() == 6
   expect shuffles.count_over(2, 5).to_u64() == 4
   expect shuffles.count_over(2, 14.99).to_u64() == 2
@@ -25,7 +29,7 @@ test "two misses pay $5, $10 or $15, in two shuffles each" {
 
 test "a lone jackpot card is as likely in one place as another, even in a double deck" {
   consolation = List.filled_by(12, rank => Consolation { cards: 8, prize: Money(5 * rank) })
-  shuffles = Shuffles(Deck { cards: 104, consolation }.face_down())
+  shuffles = shuffles_of(Deck { cards: 104, consolation })
   for misses in 0..104 {
     expect shuffles.chance_of(shuffles.count(misses)).fraction() == "1/104"
   }
@@ -33,7 +37,7 @@ test "a lone jackpot card is as likely in one place as another, even in a double
 
 test "every shuffle is counted once" {
   deck = Deck { ..four_cards, cards: 54, jackpot_cards: each(1, 2, 4, 52) }
-  shuffles = Shuffles(deck.face_down())
+  shuffles = shuffles_of(deck)
   var count = Nat.zero()
   for misses in 0..=deck.losing_cards() { count = count.add(shuffles.count(misses)) }
   expect shuffles.chance_of(count).fraction() == "1"
@@ -44,7 +48,7 @@ fn Shuffles.totals_kept(self) -> Int { @hands.others.sum(tally => tally.size()) 
 test "a few gifts in a large deck need no more than a total for each set of gifts" {
   gifts: List<Amount> = [19.99, 24.95, 49.50, 74.25, 99.98, 149.49]
   consolation = gifts.map(prize => Consolation { cards: 1, prize })
-  expect Shuffles(Deck { cards: 200, consolation }.face_down()).totals_kept() <= 64
+  expect shuffles_of(Deck { cards: 200, consolation }).totals_kept() <= 64
 }
 
 // There's a total at most for each choice of how many cards of each prize a hand holds. The largest
@@ -64,6 +68,6 @@ test "a deck's commonest card takes no memory, whether or not it pays" (
   club: ClubGame,
 ) {
   for deck in [plan_for(small.game()).deck, plan_for(club.game()).deck] {
-    expect Shuffles(deck.face_down()).totals_kept() <= most_totals(deck)
+    expect shuffles_of(deck).totals_kept() <= most_totals(deck)
   }
 }

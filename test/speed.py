@@ -1,5 +1,9 @@
 #!/usr/bin/env python3
-"""A long table of takings costs at most five times what its first row alone does."""
+"""Times a year with 1,000 cards and 200 to 1,000 rows of takings against its first row alone.
+
+Each of these plans must take at most five times as long. More rows or a longer season can take more
+than that, as "Costly plans" in README.md says.
+"""
 import json
 import os
 import random
