@@ -26,8 +26,6 @@
 
 ## Other rules
 - Breaking even isn't a loss.
-- Takings step between rows: a jackpot between two listed sizes takes the smaller size's figure.
-  They may fall from one row to the next, as well as rise.
 - A week's takings depend on the jackpot that it starts with. Its winner gets that week's share too.
 - Each share of a week's takings is rounded down to a cent, and the odd cents stay with the charity.
 - The final night has one week's takings, expenses and raffle prize, however many cards are turned.
@@ -38,7 +36,6 @@
   places, so 1/54 is shown as 1.85%, and is OVER a limit of 1.85%. One that would round to 0% or
   100% is shown as <0.01% or >99.99%.
 - A report exits with 0, even when it's over the limit.
-- If several weeks tie for the worst course or the best, the earliest is shown.
 - The average is rounded to the nearest cent, and half a cent goes to the even one.
 - A called-off week with `takings` or `prize` is a mistake even if the amount is 0.
 - A played week that pays nothing may have turned a blank, or a consolation card whose prize is 0.
